@@ -1,0 +1,45 @@
+// A slow and plain version of the package's arithmetic, on big integers. It calls none of the
+// package's code, and knows nothing of a float's fields.
+
+import big { Integer }
+
+// The model counts in units of 2^-2148.
+pub fn units_of(x: F64) -> Integer {
+  (fraction, exponent) = x.frexp()
+  whole = Integer.from_float(fraction.ldexp(53)) else panic("the model only takes finite floats")
+  whole.shl(2148 + exponent - 53)
+}
+
+pub fn units_of_product(a: F64, b: F64) -> Integer { units_of(a).mul(units_of(b)).shr(2148) }
+
+// Returns the bits of the rounded float, or none if it's too large.
+pub fn rounded_bits(units: Integer, direction: Round) -> u64? {
+  size = units.abs()
+  if size.compare(units_or_limit(F64.infinity())) >= 0 { return none }
+
+  // Positive floats are in the order of their bits, so a search finds the two on either side.
+  count = Int(F64.infinity().bits())
+  beyond = count.partition_point(bits => units_of(F64.from_bits(u64(bits))).compare(size) <= 0)
+  inner = F64.from_bits(u64(beyond - 1))
+  outer = if units_of(inner) == size { inner } else { F64.from_bits(u64(beyond)) }
+
+  versus_middle = size.sub(units_of(inner)).compare(units_or_limit(outer).sub(size))
+  chosen = match direction {
+    :up => outer
+    :down => inner
+    :ceiling => if units.negative { inner } else { outer }
+    :floor => if units.negative { outer } else { inner }
+    :half_up => if versus_middle >= 0 { outer } else { inner }
+    :half_down => if versus_middle > 0 { outer } else { inner }
+    :half_even if versus_middle == 0 => if inner.bits() % 2 == 0 { inner } else { outer }
+    :half_even => if versus_middle > 0 { outer } else { inner }
+  }
+
+  if not chosen.is_finite() { return none }
+  (if units.negative { -chosen } else { chosen }).bits()
+}
+
+// Infinity stands for 2^1024, which would be the next float if exponents had no limit.
+fn units_or_limit(x: F64) -> Integer {
+  if x.is_finite() { units_of(x) } else { Integer.from_int(1).shl(2148 + 1024) }
+}
