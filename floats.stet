@@ -3,8 +3,7 @@
 // A total is a whole number of units. The unit is 2^-2148, the square of the smallest float, so
 // every float and every product of two floats is a whole number of them.
 
-// A total's bit at this position is worth 1.
-pub const binary_point = 2148
+import ./accumulator { Piece }
 
 // A total's bit at this position is worth 2^-1074, the smallest float.
 pub const smallest_float_position = 1074
@@ -15,3 +14,33 @@ pub const fraction_bits = 52
 
 // How many places a finite float's significand is above that of the smallest float.
 pub const max_scale = 2045
+
+pub type Scale = Int where 0 <= it <= max_scale
+
+// A finite float is significand * 2^(scale - 1074).
+pub data Parts { significand: Piece, scale: Scale }
+
+// Returns none for an infinity or a NaN.
+pub inline fn parts_of(x: F64) -> Parts? {
+  bits = x.bits()
+  exponent = Int((bits >> fraction_bits) & 0x7ff)
+  if exponent == 0x7ff { return none }
+
+  // Signs and zeros are hard to predict, so neither takes a branch.
+  leading_one = Int(exponent != 0)
+  size = Int(bits & ((1 << fraction_bits) - 1)) + (leading_one << fraction_bits)
+  Parts { significand: size * (1 - 2 * Int(bits >> 63)), scale: exponent - leading_one }
+}
+
+// Whether a term or a total is a number, and if it isn't, what it is.
+pub type Kind = finite | infinity | negative_infinity | nan
+
+pub fn Kind.of(x: F64) -> Kind {
+  if x.is_finite() { return :finite }
+  if x.is_nan() { :nan } else if x > 0.0 { :infinity } else { :negative_infinity }
+}
+
+// The kind of a sum, as in IEEE 754.
+pub fn Kind.plus(self, other: Kind) -> Kind {
+  if self == :finite { other } else if other == :finite or other == self { self } else { :nan }
+}

@@ -1,0 +1,111 @@
+import big { Integer }
+import ./model { rounded_bits, units_of, units_of_product }
+import ./samples { Sample }
+
+const infinity = F64.infinity()
+const largest = F64.max_value()
+const smallest = F64.from_bits(1)
+
+fn one_by_one(terms: [F64]) -> Total {
+  var total = Total.new()
+  for term in terms { total.add(term) }
+  total
+}
+
+fn Total.bits(self, direction: Round) -> u64? {
+  (@round(direction) catch _ { return none }).bits()
+}
+
+type Step =
+  | add(Sample)
+  | subtract(Sample)
+  | add_product(Sample, Sample)
+  | subtract_product(Sample, Sample)
+
+fn total_after(steps: [Step]) -> Total {
+  var total = Total.new()
+  for step in steps {
+    match step {
+      :add(x) => total.add(x.float())
+      :subtract(x) => total.subtract(x.float())
+      :add_product(a, b) => total.add_product(a.float(), b.float())
+      :subtract_product(a, b) => total.subtract_product(a.float(), b.float())
+    }
+  }
+
+  total
+}
+
+fn model_after(steps: [Step]) -> Integer {
+  var units = Integer.from_int(0)
+  for step in steps {
+    units = match step {
+      :add(x) => units.add(units_of(x.float()))
+      :subtract(x) => units.sub(units_of(x.float()))
+      :add_product(a, b) => units.add(units_of_product(a.float(), b.float()))
+      :subtract_product(a, b) => units.sub(units_of_product(a.float(), b.float()))
+    }
+  }
+
+  units
+}
+
+test "a total holds and rounds what the model does" (steps: List<Step>, direction: Round) {
+  total = total_after(steps)
+  expect total.finite_part.to_integer() == model_after(steps)
+  expect total.bits(direction) == rounded_bits(model_after(steps), direction)
+}
+
+test "it agrees with the processor's fused multiply-add" (a: Sample, b: Sample, c: Sample) {
+  total = total_after([:add_product(a, b), :add(c)])
+  expect (total.round() catch e { e.substitute }) == a.float().mul_add(b.float(), c.float())
+}
+
+test "a float comes back as it went in" (x: F64, direction: Round) {
+  expect one_by_one([x]).bits(direction) == (if x == 0.0 { 0.0 } else { x }).bits()
+}
+
+test "small terms survive beside large ones" {
+  expect one_by_one([1e100, 1.0, -1e100]).round() == 1.0
+  expect one_by_one([largest, smallest, -largest]).round() == smallest
+  expect one_by_one([1.0, F64.epsilon() / 2.0]).round() == 1.0
+  expect one_by_one([1.0, F64.epsilon() / 2.0, smallest]).round() == 1.0 + F64.epsilon()
+}
+
+test "only the final total can overflow" {
+  var total = one_by_one([largest, largest])
+  expect total.round() fails Overflow { .. }
+  total.add_product(largest, largest)
+  total.subtract(largest)
+  total.subtract_product(largest, largest)
+  expect total.round() == largest
+}
+
+test "a product too small for a float still counts" {
+  var total = Total.new()
+  total.subtract_product(smallest, smallest)
+  expect total.round(:floor) == -smallest
+  expect total.bits(:ceiling) == (-0.0).bits()
+}
+
+test "an exact zero is positive, whatever made it" {
+  direction = each(Round.all)
+  expect Total.new().bits(direction) == 0
+  expect one_by_one([-0.0]).bits(direction) == 0
+  expect one_by_one([-1.0, 1.0]).bits(direction) == 0
+}
+
+test "infinities and NaNs act as they do in float arithmetic" {
+  values = [0.0, -2.0, 3.0, infinity, -infinity, F64.nan()]
+  (a, b, c) = (each(values), each(values), each(values))
+  var total = one_by_one([c])
+  total.subtract_product(a, b)
+  expect total.bits(:floor) == (c - a * b).bits()
+  expect total.is_finite() == (c - a * b).is_finite()
+}
+
+test "finite terms can't cancel an infinity, however large they are" {
+  var total = one_by_one([-infinity])
+  total.add_product(largest, largest)
+  expect total.round() == -infinity
+}
