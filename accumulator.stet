@@ -30,9 +30,24 @@ pub fn Accumulator.new() -> Accumulator {
 pub fn Accumulator.add(edit self, piece: Piece, position: Position) {
   @limbs[position / 64] += i128(piece) * (u64(1) << (position % 64))
   @load += 1
-  if @load > max_load {
-    carry(edit @limbs)
-    @load = 1
+  carry_if_full(edit @limbs, edit @load)
+}
+
+// Adds another accumulator's number, or its opposite if `negate` is true.
+pub fn Accumulator.merge(edit self, other: Accumulator, negate: Bool) {
+  @limbs.grow_to(other.limbs.size, 0)
+  for at, limb in other.limbs {
+    @limbs[at] += if negate { -limb } else { limb }
+  }
+
+  @load += other.load
+  carry_if_full(edit @limbs, edit @load)
+}
+
+inline fn carry_if_full(edit limbs: List<i128>, edit load: Int) {
+  if load > max_load {
+    carry(edit limbs)
+    load = 1
   }
 }
 

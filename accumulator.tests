@@ -22,3 +22,15 @@ test "a negative number doesn't grow with each carry" {
   for _ in 0..10_000 { accumulator.add(-1, 0) }
   expect accumulator.limbs.size == first_limb_count
 }
+
+test "two full accumulators merge without overflowing a limb" {
+  negate = each(false, true)
+  var left = Accumulator.new(), right = Accumulator.new()
+  for _ in 0..max_load {
+    left.add(largest_piece, 63)
+    right.add(if negate { -largest_piece } else { largest_piece }, 63)
+  }
+
+  for _ in 0..5 { left.merge(right, negate) }
+  expect left.to_integer() == Integer.from_int(largest_piece).mul_int(6 * max_load).shl(63)
+}

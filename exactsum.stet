@@ -42,6 +42,18 @@ pub fn Total.add_product(edit self, a: F64, b: F64) {
 
 pub fn Total.subtract_product(edit self, a: F64, b: F64) { @add_product(-a, b) }
 
+// Adds all of another total's terms.
+pub fn Total.merge(edit self, other: Total) {
+  @finite_part.merge(other.finite_part, negate: false)
+  @kind = @kind.plus(other.kind)
+}
+
+// Subtracts all of another total's terms.
+pub fn Total.subtract_total(edit self, other: Total) {
+  @finite_part.merge(other.finite_part, negate: true)
+  @kind = @kind.plus(other.kind.negated())
+}
+
 // Returns false if any term was an infinity or a NaN. A finite total may still be too large to
 // round.
 pub fn Total.is_finite(self) -> Bool { @kind == :finite }
@@ -56,5 +68,24 @@ pub fn Total.round(self, direction: Round = :half_even) -> F64 fails Overflow {
     :infinity => F64.infinity()
     :negative_infinity => -F64.infinity()
     :nan => F64.nan()
+  }
+}
+
+// Returns -1, 0 or 1 as this total is less than, equal to or greater than the other, with no
+// rounding. Returns none if either is NaN.
+pub fn Total.compare(self, other: Total) -> Int? {
+  match (@kind, other.kind) {
+    (:nan, _) | (_, :nan) => none
+    (:finite, :finite) => @finite_part.to_integer().compare(other.finite_part.to_integer())
+    (:infinity, :infinity) | (:negative_infinity, :negative_infinity) => 0
+    (:infinity, _) | (_, :negative_infinity) => 1
+    (:negative_infinity, _) | (_, :infinity) => -1
+  }
+}
+
+// Totals are equal if nothing can tell them apart. So unlike floats, two NaN totals are equal.
+Total is Equal {
+  fn equals(self, other: Total) -> Bool {
+    @kind == other.kind and (@kind == :nan or @compare(other) == 0)
   }
 }

@@ -1,4 +1,5 @@
 import big { Integer }
+import random
 import ./model { rounded_bits, units_of, units_of_product }
 import ./samples { Sample }
 
@@ -108,4 +109,67 @@ test "finite terms can't cancel an infinity, however large they are" {
   var total = one_by_one([-infinity])
   total.add_product(largest, largest)
   expect total.round() == -infinity
+}
+
+test "any order and grouping gives the same bits" (terms: List<F64>, seed: Int, direction: Round) {
+  var rng = random.new(seed), groups = terms.map(term => one_by_one([term])) + [Total.new()]
+  while groups.size > 1 {
+    group = groups.swap_remove(rng.below(groups.size))
+    into = rng.below(groups.size)
+    groups[into].merge(group)
+  }
+
+  expect groups[0] == one_by_one(terms)
+  expect groups[0].bits(direction) == one_by_one(terms).bits(direction)
+}
+
+test "subtracting what was added restores the total" (
+  start: List<F64>,
+  steps: List<Step>,
+  x: Sample,
+) {
+  var total = one_by_one(start)
+  total.add(x.float())
+  total.merge(total_after(steps))
+  total.subtract(x.float())
+  total.subtract_total(total_after(steps))
+  expect total == one_by_one(start)
+}
+
+test "totals compare as the model's numbers do" (shared: List<Step>, a: List<Step>, b: List<Step>) {
+  (left, right) = (total_after(shared + a), total_after(b + shared))
+  order = model_after(a).compare(model_after(b))
+  expect left.compare(right) == order
+  expect (left == right) == (order == 0)
+}
+
+test "the smallest difference tells two large totals apart" {
+  var total = one_by_one([largest])
+  total.add_product(smallest, smallest)
+  expect total.compare(one_by_one([largest])) == 1
+}
+
+test "infinite and NaN totals subtract and compare as floats do" {
+  values = [-infinity, -2.0, 3.0, infinity, F64.nan()]
+  (a, b) = (each(values), each(values))
+  var total = one_by_one([a])
+  order: Int? = if a < b { -1 } else if a > b { 1 } else if a == b { 0 } else { none }
+  expect total.compare(one_by_one([b])) == order
+  expect (total == one_by_one([b])) == (a.bits() == b.bits())
+  total.subtract_total(one_by_one([b]))
+  expect total == one_by_one([a - b])
+}
+
+test "a total that's doubled far past any product is still exact" {
+  start = each(largest, -largest)
+  var total = Total.new()
+  total.add_product(start, largest)
+  for _ in 0..500 { total.merge(total) }
+  expect total.finite_part.to_integer() == units_of_product(start, largest).shl(500)
+
+  var small = one_by_one([smallest])
+  small.merge(total)
+  expect small.round() fails Overflow { .. }
+  small.subtract_total(total)
+  expect small.round() == smallest
 }

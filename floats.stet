@@ -44,3 +44,11 @@ pub fn Kind.of(x: F64) -> Kind {
 pub fn Kind.plus(self, other: Kind) -> Kind {
   if self == :finite { other } else if other == :finite or other == self { self } else { :nan }
 }
+
+pub fn Kind.negated(self) -> Kind {
+  match self {
+    :infinity => :negative_infinity
+    :negative_infinity => :infinity
+    :finite | :nan => self
+  }
+}
