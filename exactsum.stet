@@ -9,6 +9,16 @@ import ./rounding
 
 pub type Overflow = rounding.Overflow
 
+// The total has digits below 2^-1074, which no float can carry. Only products can leave those.
+pub data Underflow {}
+
+Underflow is Shown {
+  fn text(self) -> Text { "the total has digits that are too small for any float" }
+}
+
+// Floats span 2,098 places, and each one in a list starts at least 53 below the one before.
+pub const max_floats = 40
+
 // An exact running total, which takes about a kilobyte. It has no largest value.
 //
 // Infinities and NaNs act as they do in float addition. Once a total has taken one it's never
@@ -69,6 +79,36 @@ pub fn Total.round(self, direction: Round = :half_even) -> F64 fails Overflow {
     :negative_infinity => -F64.infinity()
     :nan => F64.nan()
   }
+}
+
+// Returns at most `max_floats` floats that add up to exactly the total. The first is `round()`, and
+// each of the others is the nearest float to what's left. Zero has none, and a total that isn't
+// finite has just its infinity or NaN.
+pub fn Total.to_floats(self) -> List<F64> fails Overflow | Underflow {
+  var rest = copy self
+  floats = rest.remove_floats(max_floats)
+  if @is_finite() and not rest.finite_part.to_integer().is_zero() { fail Underflow {} }
+  floats
+}
+
+// Returns up to `count` of the floats that `to_floats` starts with, and drops the other digits,
+// including any that are too small for a float. A count of 2 gives a double-double.
+pub fn Total.leading_floats(self, count: Size) -> List<F64> fails Overflow {
+  var rest = copy self
+  rest.remove_floats(count)
+}
+
+fn Total.remove_floats(edit self, count: Size) -> List<F64> fails Overflow {
+  var floats = List<F64>()
+  for _ in 0..count {
+    nearest = @round()
+    if nearest == 0.0 { break }
+    floats.push(nearest)
+    if not @is_finite() { break }
+    @subtract(nearest)
+  }
+
+  floats
 }
 
 // Returns -1, 0 or 1 as this total is less than, equal to or greater than the other, with no
