@@ -26,6 +26,13 @@ pub fn Accumulator.new() -> Accumulator {
   Accumulator { limbs: List.filled(first_limb_count, i128(0)), load: 0 }
 }
 
+pub fn Accumulator.from_integer(number: Integer) -> Accumulator {
+  var limbs =
+    number.magnitude.limbs.map(word => if number.negative { -i128(word) } else { i128(word) })
+  limbs.grow_to(first_limb_count, 0)
+  Accumulator { limbs, load: 1 }
+}
+
 // Adds piece * 2^position.
 pub fn Accumulator.add(edit self, piece: Piece, position: Position) {
   @limbs[position / 64] += i128(piece) * (u64(1) << (position % 64))

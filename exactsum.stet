@@ -5,6 +5,7 @@ pub module
 
 import ./accumulator { Accumulator, piece_bits }
 import ./floats { Kind, parts_of, smallest_float_position }
+import ./hexadecimal
 import ./rounding
 
 pub type Overflow = rounding.Overflow
@@ -128,4 +129,36 @@ Total is Equal {
   fn equals(self, other: Total) -> Bool {
     @kind == other.kind and (@kind == :nan or @compare(other) == 0)
   }
+}
+
+// A total prints with every digit, as in "-0x1f.8", or as "inf", "-inf" or "nan". Equal totals have
+// the same text, and JSON and the other formats write it too, so a total can be sent anywhere.
+pub Total is Shown, FromText {
+  misfit = "must be an exact total, such as -0x1f.8"
+
+  fn text(self) -> Text {
+    match @kind {
+      :finite => hexadecimal.format(@finite_part.to_integer())
+      :infinity => "inf"
+      :negative_infinity => "-inf"
+      :nan => "nan"
+    }
+  }
+
+  fn read(text: Str) -> Total? { Total.parse(text) }
+}
+
+// Reads a total's text. Returns none for anything else, and never rounds.
+pub fn Total.parse(text: Str) -> Total? {
+  kind: Kind = match text {
+    "inf" => :infinity
+    "-inf" => :negative_infinity
+    "nan" => :nan
+    else => return Total {
+      finite_part: Accumulator.from_integer(try hexadecimal.parse(text)),
+      kind: :finite,
+    }
+  }
+
+  Total { finite_part: Accumulator.new(), kind }
 }

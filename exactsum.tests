@@ -1,4 +1,6 @@
 import big { Integer }
+import bytes { Bytes }
+import json { Json }
 import random
 import ./model { rounded_bits, units_of, units_of_product }
 import ./samples { Sample }
@@ -120,6 +122,7 @@ test "any order and grouping gives the same bits" (terms: List<F64>, seed: Int, 
   }
 
   expect groups[0] == one_by_one(terms)
+  expect "{groups[0]}" == "{one_by_one(terms)}"
   expect groups[0].bits(direction) == one_by_one(terms).bits(direction)
 }
 
@@ -166,6 +169,7 @@ test "a total that's doubled far past any product is still exact" {
   total.add_product(start, largest)
   for _ in 0..500 { total.merge(total) }
   expect total.finite_part.to_integer() == units_of_product(start, largest).shl(500)
+  expect Total.parse("{total}") == total
 
   var small = one_by_one([smallest])
   small.merge(total)
@@ -214,4 +218,25 @@ test "zero has no floats, and an infinity has one" {
   expect one_by_one([1.0, -1.0]).to_floats().is_empty()
   expect one_by_one([1.0, -infinity]).to_floats() == [-infinity]
   expect one_by_one([F64.nan()]).to_floats().map(x => x.is_nan()) == [true]
+}
+
+data Report is Json, Bytes { total: Total }
+
+test "a total can be sent as text, JSON or bytes, and added to" (steps: List<Step>, x: F64) {
+  var total = total_after(steps)
+  total.add(x)
+  report = Report { total }
+  expect json.try_decode<Report>(json.encode(report)) == report
+  expect bytes.try_decode<Report>(bytes.encode(report)) == report
+
+  var received = Total.parse("{total}") else panic("a total's text is valid")
+  received.add_product(largest, largest)
+  total.add_product(largest, largest)
+  expect received == total
+}
+
+test "a total's text is the same in every version" {
+  (x, text) = each((-31.5, "-0x1f.8"), (infinity, "inf"), (-infinity, "-inf"), (F64.nan(), "nan"))
+  expect json.encode(Report { total: one_by_one([x]) }) == "\{\"total\":\"{text}\"}"
+  expect Total.parse(text) == one_by_one([x])
 }

@@ -5,6 +5,9 @@
 
 import ./accumulator { Piece }
 
+// A total's bit at this position is worth 1.
+pub const binary_point = 2148
+
 // A total's bit at this position is worth 2^-1074, the smallest float.
 pub const smallest_float_position = 1074
 
