@@ -4,6 +4,7 @@
 // just one limb, and the carries can wait until hundreds of terms have been added.
 
 import big { Integer, Nat }
+import hint
 
 // What one addition can take, which is as wide as a float's significand.
 pub const piece_bits = 53
@@ -35,9 +36,16 @@ pub fn Accumulator.from_integer(number: Integer) -> Accumulator {
 
 // Adds piece * 2^position.
 pub fn Accumulator.add(edit self, piece: Piece, position: Position) {
-  @limbs[position / 64] += i128(piece) * (u64(1) << (position % 64))
+  @limbs[position / 64] += shifted(piece, position % 64)
   @load += 1
   carry_if_full(edit @limbs, edit @load)
+}
+
+// Returns piece * 2^shift. Working out the two halves apart is quicker than shifting an i128.
+inline fn shifted(piece: Piece, shift: Int) -> i128 {
+  require 0 <= shift < 64
+
+  (i128((piece >> 1) >> (63 - shift)) << 64) + (u64.wrap(piece) <<% shift)
 }
 
 // Adds another accumulator's number, or its opposite if `negate` is true.
@@ -53,6 +61,7 @@ pub fn Accumulator.merge(edit self, other: Accumulator, negate: Bool) {
 
 inline fn carry_if_full(edit limbs: List<i128>, edit load: Int) {
   if load > max_load {
+    hint.cold_path()
     carry(edit limbs)
     load = 1
   }

@@ -4,6 +4,7 @@
 pub module
 
 import ./accumulator { Accumulator, piece_bits }
+import ./bins
 import ./floats { Kind, parts_of, smallest_float_position }
 import ./hexadecimal
 import ./rounding
@@ -20,6 +21,23 @@ Underflow is Shown {
 // Floats span 2,098 places, and each one in a list starts at least 53 below the one before.
 pub const max_floats = 40
 
+// Clearing and reading the bins takes a fixed time, which only lists of about this size repay.
+const min_binned_size = 4000
+
+// Returns the sum of the terms, rounded once.
+pub fn sum(terms: [F64], direction: Round = :half_even) -> F64 fails Overflow {
+  Total.of(terms).round(direction)
+}
+
+// Returns the dot product of two lists of the same size, rounded once.
+pub fn dot(left: [F64], right: [F64], direction: Round = :half_even) -> F64 fails Overflow {
+  require left.size == right.size
+
+  var total = Total.new()
+  total.add_dot(left, right)
+  total.round(direction)
+}
+
 // An exact running total, which takes about a kilobyte. It has no largest value.
 //
 // Infinities and NaNs act as they do in float addition. Once a total has taken one it's never
@@ -28,6 +46,12 @@ pub type Total { finite_part: Accumulator, kind: Kind }
 
 // Returns a total of zero.
 pub fn Total.new() -> Total { Total { finite_part: Accumulator.new(), kind: :finite } }
+
+pub fn Total.of(terms: [F64]) -> Total {
+  var total = Total.new()
+  total.add_all(terms)
+  total
+}
 
 pub fn Total.add(edit self, x: F64) {
   if parts_of(x) is some(parts) {
@@ -52,6 +76,26 @@ pub fn Total.add_product(edit self, a: F64, b: F64) {
 }
 
 pub fn Total.subtract_product(edit self, a: F64, b: F64) { @add_product(-a, b) }
+
+// Adds each term. On a long list that's faster than calling `add`.
+pub fn Total.add_all(edit self, terms: [F64]) {
+  if terms.size < min_binned_size {
+    for term in terms { @add(term) }
+  } else {
+    @kind = @kind.plus(bins.add_all(edit @finite_part, terms))
+  }
+}
+
+// Adds each left[i] * right[i]. On long lists that's faster than calling `add_product`.
+pub fn Total.add_dot(edit self, left: [F64], right: [F64]) {
+  require left.size == right.size
+
+  if left.size < min_binned_size {
+    for at in 0..left.size { @add_product(left[at], right[at]) }
+  } else {
+    @kind = @kind.plus(bins.add_dot(edit @finite_part, left, right))
+  }
+}
 
 // Adds all of another total's terms.
 pub fn Total.merge(edit self, other: Total) {

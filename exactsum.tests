@@ -240,3 +240,31 @@ test "a total's text is the same in every version" {
   expect json.encode(Report { total: one_by_one([x]) }) == "\{\"total\":\"{text}\"}"
   expect Total.parse(text) == one_by_one([x])
 }
+
+// Repeats the values up to the size, or gives zeros if there are none.
+fn cycled(values: [F64], size: Size) -> List<F64> {
+  List.filled_by(size, i => if values.is_empty() { 0.0 } else { values[i % values.size] })
+}
+
+test "a list adds as its terms do one by one" (
+  a: List<F64>,
+  b: List<F64>,
+  start: F64,
+  is_long: Bool,
+) {
+  set_time_limit(120s)
+  size = a.size + if is_long { min_binned_size } else { 0 }
+  (left, right) = (cycled(a, size), cycled(b, size))
+  var total = one_by_one([start]), expected = one_by_one([start] + left)
+  total.add_all(left)
+  expect total == expected
+
+  total.add_dot(left, right)
+  for at in 0..size { expected.add_product(left[at], right[at]) }
+  expect total == expected
+}
+
+expect sum([0.1, 0.2, 0.3]) == 0.6
+expect sum([1.0, 1e-30], :ceiling) == 1.0 + F64.epsilon()
+expect dot([1e200, 3.0, -1e200], [1e200, 0.5, 1e200]) == 1.5
+expect dot([1.0, 1e-30], [1.0, -1e-30], :floor) == 1.0 - F64.epsilon() / 2.0
