@@ -41,6 +41,16 @@ pub fn Accumulator.add(edit self, piece: Piece, position: Position) {
   carry_if_full(edit @limbs, edit @load)
 }
 
+// Adds number * 2^position, as three pieces.
+pub fn Accumulator.add_wide(edit self, number: i128, position: Position) {
+  require position + 2 * piece_bits < 64 * first_limb_count
+
+  mask = (1 << piece_bits) - 1
+  @add(Int(number & mask), position)
+  @add(Int((number >> piece_bits) & mask), position + piece_bits)
+  @add(Int(number >> (2 * piece_bits)), position + 2 * piece_bits)
+}
+
 // Returns piece * 2^shift. Working out the two halves apart is quicker than shifting an i128.
 inline fn shifted(piece: Piece, shift: Int) -> i128 {
   require 0 <= shift < 64

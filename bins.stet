@@ -2,7 +2,7 @@
 // exponent's bin with no shifting, and the bins go into the accumulator at the end.
 
 import hint
-import ./accumulator { Accumulator, Position, piece_bits }
+import ./accumulator { Accumulator }
 import ./floats { Kind, fraction_bits, max_scale, parts_of, smallest_float_position }
 
 // A float's top 12 bits, which are its sign and exponent, choose its bin.
@@ -48,7 +48,7 @@ fn add_bin(edit accumulator: Accumulator, bin: Bin, sum: u64) -> Bool {
   scale = max(bin & 0x7ff, 1) - 1
   if scale > max_scale { return false }
   signed = if bin < 0x800 { i128(sum) } else { -i128(sum) }
-  add_wide(edit accumulator, signed, scale + smallest_float_position)
+  accumulator.add_wide(signed, scale + smallest_float_position)
   true
 }
 
@@ -78,15 +78,8 @@ fn add_batch(edit accumulator: Accumulator, left: [F64], right: [F64]) -> Kind {
   }
 
   for position, sum in bins {
-    if sum != 0 { add_wide(edit accumulator, sum, position) }
+    if sum != 0 { accumulator.add_wide(sum, position) }
   }
 
   kind
-}
-
-fn add_wide(edit accumulator: Accumulator, number: i128, position: Position) {
-  mask = (1 << piece_bits) - 1
-  accumulator.add(Int(number & mask), position)
-  accumulator.add(Int((number >> piece_bits) & mask), position + piece_bits)
-  accumulator.add(Int(number >> (2 * piece_bits)), position + 2 * piece_bits)
 }

@@ -7,6 +7,7 @@ import ./accumulator { Accumulator, piece_bits }
 import ./bins
 import ./floats { Kind, parts_of, smallest_float_position }
 import ./hexadecimal
+import ./narrow
 import ./rounding
 
 pub type Overflow = rounding.Overflow
@@ -21,7 +22,8 @@ Underflow is Shown {
 // Floats span 2,098 places, and each one in a list starts at least 53 below the one before.
 pub const max_floats = 40
 
-// Clearing and reading the bins takes a fixed time, which only lists of about this size repay.
+// Each faster way to add a list has a fixed cost, which only lists of about these sizes repay.
+const min_vector_size = 32
 const min_binned_size = 4000
 
 // Returns the sum of the terms, rounded once.
@@ -79,10 +81,11 @@ pub fn Total.subtract_product(edit self, a: F64, b: F64) { @add_product(-a, b) }
 
 // Adds each term. On a long list that's faster than calling `add`.
 pub fn Total.add_all(edit self, terms: [F64]) {
-  if terms.size < min_binned_size {
-    for term in terms { @add(term) }
+  done = if terms.size < min_vector_size { 0 } else { narrow.add_leading(edit @finite_part, terms) }
+  if terms.size - done < min_binned_size {
+    for term in terms[done..] { @add(term) }
   } else {
-    @kind = @kind.plus(bins.add_all(edit @finite_part, terms))
+    @kind = @kind.plus(bins.add_all(edit @finite_part, terms[done..]))
   }
 }
 
@@ -90,10 +93,16 @@ pub fn Total.add_all(edit self, terms: [F64]) {
 pub fn Total.add_dot(edit self, left: [F64], right: [F64]) {
   require left.size == right.size
 
-  if left.size < min_binned_size {
-    for at in 0..left.size { @add_product(left[at], right[at]) }
+  done = if left.size < min_vector_size {
+    0
   } else {
-    @kind = @kind.plus(bins.add_dot(edit @finite_part, left, right))
+    narrow.add_leading_products(edit @finite_part, left, right)
+  }
+
+  if left.size - done < min_binned_size {
+    for at in done..left.size { @add_product(left[at], right[at]) }
+  } else {
+    @kind = @kind.plus(bins.add_dot(edit @finite_part, left[done..], right[done..]))
   }
 }
 

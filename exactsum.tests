@@ -268,3 +268,18 @@ expect sum([0.1, 0.2, 0.3]) == 0.6
 expect sum([1.0, 1e-30], :ceiling) == 1.0 + F64.epsilon()
 expect dot([1e200, 3.0, -1e200], [1e200, 0.5, 1e200]) == 1.5
 expect dot([1.0, 1e-30], [1.0, -1e-30], :floor) == 1.0 - F64.epsilon() / 2.0
+
+test "a list whose sizes spread out partway is added once, in full" {
+  var rng = random.new(1)
+  wide_count = each(0, 100, min_binned_size + 100)
+  terms = List.filled_by(
+    1500 + wide_count,
+    i => rng.normal().ldexp(if i < 1500 { 0 } else { rng.between(-400, 400) }),
+  )
+  expect Total.of(terms) == one_by_one(terms)
+
+  var total = Total.new(), expected = Total.new()
+  total.add_dot(terms, terms)
+  for term in terms { expected.add_product(term, term) }
+  expect total == expected
+}
