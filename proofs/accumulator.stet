@@ -1,0 +1,98 @@
+// Lemmas about what a list of limbs is worth.
+
+part of accumulator
+
+proof fn next_limb(limbs: [i128], at: Int) {
+  require 0 <= at < limbs.size
+
+  claim worth(limbs[..at + 1]) == worth(limbs[..at]) + limbs[at] * power(2, 64 * at)
+  claim power(2, 64 * (at + 1)) == (1 << 64) * power(2, 64 * at)
+
+  big.exponents_add(2, 64, 64 * at)
+  big.power_of_two_is_shift(64)
+}
+
+proof fn next_word(words: [u64], at: Int) {
+  require 0 <= at < words.size
+
+  claim big.limbs_value(words[..at + 1])
+    == big.limbs_value(words[..at]) + words[at] * power(2, 64 * at)
+  claim big.limbs_value(words[..at]) < power(2, 64 * at)
+
+  prove words[..at + 1] == words[..at] + [words[at]]
+
+  big.value_after_push(words[..at], words[at])
+  big.value_upper_bound(words[..at])
+  big.limb_place_value(at)
+}
+
+pub proof fn next_piece(position: Int) {
+  require position >= 0
+
+  claim power(2, position + piece_bits) == (1 << piece_bits) * power(2, position)
+
+  big.exponents_add(2, position, piece_bits)
+  big.power_of_two_is_shift(piece_bits)
+}
+
+proof fn shifts_combine(piece: Int, shift: Int, base: Int) {
+  require 0 <= shift < 64, base >= 0
+
+  claim piece * (1 << shift) * power(2, base) == piece * power(2, base + shift)
+
+  big.exponents_add(2, base, shift)
+  big.power_of_two_is_shift(shift)
+}
+
+proof fn zeros_add_nothing(limbs: [i128], size: Int) {
+  require 0 <= size <= limbs.size, every i in size..limbs.size { limbs[i] == 0 }
+
+  claim worth(limbs) == worth(limbs[..size])
+
+  if size < limbs.size { zeros_add_nothing(limbs[..limbs.size - 1], size) }
+}
+
+proof fn worth_after_store(before: [i128], after: [i128], at: Int) {
+  require 0 <= at < before.size, after.size == before.size
+  require every i in 0..before.size { i == at or after[i] == before[i] }
+
+  claim worth(after) == worth(before) + (after[at] - before[at]) * power(2, 64 * at)
+
+  last = before.size - 1
+  if at < last {
+    worth_after_store(before[..last], after[..last], at)
+  } else {
+    prove after[..last] == before[..last]
+  }
+}
+
+proof fn worth_of_sum(left: [i128], right: [i128], sum: [i128], negate: Bool) {
+  require right.size <= left.size, sum.size == left.size
+  require every i in 0..right.size {
+    sum[i] == left[i] + if negate { -right[i] } else { right[i] }
+  }
+
+  require every i in right.size..left.size { sum[i] == left[i] }
+
+  claim worth(sum) == worth(left) + if negate { -worth(right) } else { worth(right) }
+
+  last = left.size - 1
+  if last >= 0 {
+    worth_of_sum(left[..last], right[..min(last, right.size)], sum[..last], negate)
+  }
+}
+
+proof fn worth_of_words(words: [u64], limbs: [i128], negate: Bool) {
+  require limbs.size == words.size
+  require every i, word in words {
+    limbs[i] == if negate { -Int(word) } else { Int(word) }
+  }
+
+  claim worth(limbs) == if negate { -big.limbs_value(words) } else { big.limbs_value(words) }
+
+  last = words.size - 1
+  if last >= 0 {
+    worth_of_words(words[..last], limbs[..last], negate)
+    next_word(words, last)
+  }
+}
