@@ -1,7 +1,10 @@
 // Rounds a total to a float. This is the only place where digits are lost.
 
-import big { Integer, Nat }
-import ./floats { fraction_bits, max_scale, smallest_float_position }
+part proofs/rounding
+
+import big { Integer, Nat, power }
+import ./floats { fraction_bits, smallest_float_position }
+import ./meaning { overflows, reaches, rounds_to, steps_of_bits, units_of_bits }
 
 // The rounded total is too large for a float. `substitute` is what IEEE 754 gives in its place: an
 // infinity, or the largest float if the rounding was toward zero, with the total's sign.
@@ -10,6 +13,9 @@ pub data Overflow { substitute: F64 }
 Overflow is Shown {
   fn text(self) -> Text { "the rounded total is too large for a float" }
 }
+
+// The bits of the largest finite float.
+const largest_bits: u64 = 0x7fef_ffff_ffff_ffff
 
 // The digits that didn't fit, as a fraction of the last digit that did.
 type Remainder = zero | under_half | half | over_half
@@ -34,21 +40,33 @@ table rounds_away_from_zero(
 
 // Rounds a number of units. If a negative number rounds to zero, that's -0.0.
 pub fn to_float(units: Integer, direction: Round) -> F64 fails Overflow {
-  is_negative = units.negative
-  scale = max(units.magnitude.bit_length() - (fraction_bits + 1) - smallest_float_position, 0)
-  if scale > max_scale { fail overflow(direction, is_negative) }
+  claim fails == overflows(units.value(), direction)
+  claim if succeeds { rounds_to(units.value(), direction, result) }
 
+  is_negative = units.negative
+  length = units.magnitude.bit_length()
+  scale = max(length - (fraction_bits + 1) - smallest_float_position, 0)
+  proof significand_fits(units.magnitude.value(), length, scale)
   (significand, rest) = cut(units.magnitude, scale + smallest_float_position)
   is_away = rounds_away_from_zero(direction, rest, is_negative, significand % 2 == 1)
 
   // The significand's leading one adds to the exponent field, as does a carry out of it.
-  bits = (u64(scale) << fraction_bits) + significand + u64(is_away)
-  if bits > F64.max_value().bits() { fail overflow(direction, is_negative) }
-  with_sign(bits, is_negative)
+  bits = (i128(scale) << fraction_bits) + significand + Int(is_away)
+  proof bits_are_rounded(units.value(), direction, scale, significand, rest, bits)
+  proof reaches_only_up_to(units.value(), direction, bits, meaning.infinity_bits)
+  if bits > largest_bits { fail overflow(direction, is_negative) }
+  with_sign(u64(bits), is_negative)
 }
 
-// Separates the digits from `position` up, which have to fit in a u64, from those below it.
+// Separates the digits from `position` up from those below it.
 fn cut(number: Nat, position: Size) -> (u64, Remainder) {
+  require position > 0
+  proved require number.value() / power(2, position) < 1 << 64
+
+  claim result.0 == number.value() / power(2, position)
+  claim result.1 == remainder_of(number.value(), power(2, position))
+
+  proof half_splits(number.value(), power(2, position - 1))
   kept = number.shr(position).to_u64() else panic("a significand fits in 64 bits")
   has_half = number.has_bit(position - 1)
   if number.low_bits(position - 1).is_zero() {
@@ -60,7 +78,13 @@ fn cut(number: Nat, position: Size) -> (u64, Remainder) {
 
 fn overflow(direction: Round, is_negative: Bool) -> Overflow {
   is_away = rounds_away_from_zero(direction, :over_half, is_negative, true)
-  Overflow { substitute: with_sign(F64.max_value().bits() + u64(is_away), is_negative) }
+  Overflow { substitute: with_sign(largest_bits + u64(is_away), is_negative) }
 }
 
-fn with_sign(bits: u64, is_negative: Bool) -> F64 { F64.from_bits(bits | (u64(is_negative) << 63)) }
+fn with_sign(bits: u64, is_negative: Bool) -> F64 {
+  claim if bits <= largest_bits {
+    meaning.size_bits(result) == bits and meaning.has_minus(result) == is_negative
+  }
+
+  F64.from_bits(bits | (u64(is_negative) << 63))
+}

@@ -1,0 +1,54 @@
+// What floats are worth and what rounding means, for claims. This is written from IEEE 754, and
+// shares nothing with the code that it judges.
+
+import big { power }
+
+// What a float with no sign is worth, in steps of 2^-1074. Exponents have no limit here, so the
+// bits of infinity are worth 2^1024.
+pub spec fn steps_of_bits(bits: Int) -> Int {
+  (exponent, fraction) = (bits / (1 << 52), bits % (1 << 52))
+  if exponent == 0 { fraction } else { ((1 << 52) + fraction) * power(2, exponent - 1) }
+}
+
+pub const infinity_bits = 0x7ff << 52
+
+pub spec fn size_bits(x: F64) -> Int { x.bits() % (1 << 63) }
+
+pub spec fn has_minus(x: F64) -> Bool { x.bits() >= 1 << 63 }
+
+// What a finite float is worth, in steps of 2^-1074. A product of two of these is in units.
+pub spec fn steps_of(x: F64) -> Int {
+  if has_minus(x) { -steps_of_bits(size_bits(x)) } else { steps_of_bits(size_bits(x)) }
+}
+
+// What a finite float is worth, in units of 2^-2148.
+pub spec fn units_of(x: F64) -> Int { steps_of(x) * power(2, 1074) }
+
+pub spec fn units_of_bits(bits: Int) -> Int { steps_of_bits(bits) * power(2, 1074) }
+
+// Whether a number of units rounds to a float whose size is at least that of these bits.
+pub spec fn reaches(units: Int, direction: Round, bits: Int) -> Bool {
+  if bits <= 0 { return true }
+  size = max(units, -units)
+  (inner, outer) = (units_of_bits(bits - 1), units_of_bits(bits))
+  match direction {
+    :up => size > inner
+    :down => size >= outer
+    :ceiling => if units < 0 { size >= outer } else { size > inner }
+    :floor => if units < 0 { size > inner } else { size >= outer }
+    :half_up => 2 * size >= inner + outer
+    :half_down => 2 * size > inner + outer
+    :half_even => 2 * size > inner + outer or 2 * size == inner + outer and bits % 2 == 0
+  }
+}
+
+pub spec fn overflows(units: Int, direction: Round) -> Bool {
+  reaches(units, direction, infinity_bits)
+}
+
+pub spec fn rounds_to(units: Int, direction: Round, x: F64) -> Bool {
+  size_bits(x) < infinity_bits
+    and has_minus(x) == (units < 0)
+    and reaches(units, direction, size_bits(x))
+    and not reaches(units, direction, size_bits(x) + 1)
+}

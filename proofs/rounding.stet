@@ -1,0 +1,111 @@
+// Lemmas that tie a significand and a remainder to the floats on either side of a number.
+
+part of rounding
+
+spec fn remainder_of(size: Int, step: Int) -> Remainder {
+  if step <= 0 { return :zero }
+  rest = size % step
+  if rest == 0 { return :zero }
+  if 2 * rest < step { :under_half } else if 2 * rest == step { :half } else { :over_half }
+}
+
+proof fn half_splits(size: Int, half: Int) {
+  require size >= 0, half > 0
+
+  claim size % (2 * half) == size % half + if size / half % 2 == 1 { half } else { 0 }
+}
+
+proof fn significand_fits(size: Int, length: Int, scale: Int) {
+  require 0 <= size < power(2, length), length == 0 or power(2, length - 1) <= size
+  require scale == max(length - 53 - 1074, 0)
+
+  claim size / power(2, scale + 1074) < 1 << 53
+  claim scale == 0 or size / power(2, scale + 1074) >= 1 << 52
+
+  big.exponents_add(2, scale + 1074, 52)
+  big.exponents_add(2, scale + 1074, 53)
+  big.power_of_two_is_shift(52)
+  big.power_of_two_is_shift(53)
+  big.power_of_two_is_monotonic(length, scale + 1074 + 53)
+}
+
+proof fn worth_of_fields(scale: Int, significand: Int) {
+  require scale >= 0, 0 <= significand <= 1 << 53, scale == 0 or significand >= 1 << 52
+
+  claim units_of_bits(scale * (1 << 52) + significand) == significand * power(2, scale + 1074)
+
+  prove steps_of_bits(scale * (1 << 52) + significand) == significand * power(2, scale)
+
+  big.exponents_add(2, scale, 1074)
+}
+
+proof fn next_float_is_larger(bits: Int) {
+  require bits >= 0
+
+  claim 0 <= units_of_bits(bits) < units_of_bits(bits + 1)
+
+  scale = max(bits / (1 << 52) - 1, 0)
+  worth_of_fields(scale, bits - scale * (1 << 52))
+  worth_of_fields(scale, bits - scale * (1 << 52) + 1)
+}
+
+pub proof fn floats_are_in_order(low: Int, high: Int) {
+  require 0 <= low <= high
+  decreases high - low
+
+  claim units_of_bits(low) <= units_of_bits(high)
+
+  if low < high {
+    floats_are_in_order(low, high - 1)
+    next_float_is_larger(high - 1)
+  }
+}
+
+proof fn bits_are_rounded(
+  units: Int,
+  direction: Round,
+  scale: Int,
+  significand: Int,
+  rest: Remainder,
+  bits: Int,
+) {
+  require scale >= 0, significand == max(units, -units) / power(2, scale + 1074)
+  require significand < 1 << 53, scale == 0 or significand >= 1 << 52
+  require rest == remainder_of(max(units, -units), power(2, scale + 1074))
+  require bits
+    == scale * (1 << 52)
+      + significand
+      + Int(rounds_away_from_zero(direction, rest, units < 0, significand % 2 == 1))
+
+  claim reaches(units, direction, bits) and not reaches(units, direction, bits + 1)
+
+  inner = scale * (1 << 52) + significand
+  step = power(2, scale + 1074)
+  worth_of_fields(scale, significand)
+  worth_of_fields(scale, significand + 1)
+  prove units_of_bits(inner + 1) == units_of_bits(inner) + step
+  prove max(units, -units) == units_of_bits(inner) + max(units, -units) % step
+  if inner > 0 { next_float_is_larger(inner - 1) }
+  next_float_is_larger(inner + 1)
+}
+
+pub proof fn reaches_only_up_to(units: Int, direction: Round, bits: Int, other: Int) {
+  require bits >= 0,
+    other >= 0,
+    reaches(units, direction, bits),
+    not reaches(units, direction, bits + 1)
+
+  claim reaches(units, direction, other) == (other <= bits)
+
+  if 0 < other < bits {
+    floats_are_in_order(other, bits - 1)
+    next_float_is_larger(other - 1)
+    next_float_is_larger(bits - 1)
+  }
+
+  if other > bits + 1 {
+    floats_are_in_order(bits + 1, other - 1)
+    next_float_is_larger(other - 1)
+    next_float_is_larger(bits)
+  }
+}
