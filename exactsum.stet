@@ -3,10 +3,14 @@
 
 pub module
 
+part proofs/exactsum
+
+import big { power }
 import ./accumulator { Accumulator, piece_bits }
 import ./bins
 import ./floats { Kind, parts_of, smallest_float_position }
 import ./hexadecimal
+import ./meaning { overflows, rounds_to, steps_of }
 import ./narrow
 import ./rounding
 
@@ -46,8 +50,15 @@ pub fn dot(left: [F64], right: [F64], direction: Round = :half_even) -> F64 fail
 // finite again, and `finite_part` no longer counts.
 pub type Total { finite_part: Accumulator, kind: Kind }
 
+// The exact value of a finite total, in units of 2^-2148.
+pub spec fn Total.units(self) -> Int { @finite_part.value() }
+
 // Returns a total of zero.
-pub fn Total.new() -> Total { Total { finite_part: Accumulator.new(), kind: :finite } }
+pub fn Total.new() -> Total {
+  claim result.is_finite() and result.units() == 0
+
+  Total { finite_part: Accumulator.new(), kind: :finite }
+}
 
 pub fn Total.of(terms: [F64]) -> Total {
   var total = Total.new()
@@ -56,20 +67,41 @@ pub fn Total.of(terms: [F64]) -> Total {
 }
 
 pub fn Total.add(edit self, x: F64) {
+  claim @is_finite() == ((old self).is_finite() and x.is_finite())
+  claim if x.is_finite() {
+    @units() == (old self).units() + meaning.units_of(x) and @kind == old @kind
+  }
+
   if parts_of(x) is some(parts) {
+    proof big.exponents_add(2, parts.scale, smallest_float_position)
     @finite_part.add(parts.significand, parts.scale + smallest_float_position)
   } else {
     @kind = @kind.plus(Kind.of(x))
   }
 }
 
-pub fn Total.subtract(edit self, x: F64) { @add(-x) }
+pub fn Total.subtract(edit self, x: F64) {
+  claim @is_finite() == ((old self).is_finite() and x.is_finite())
+  claim if x.is_finite() {
+    @units() == (old self).units() - meaning.units_of(x) and @kind == old @kind
+  }
+
+  proof negation_flips_the_sign(x)
+  @add(-x)
+}
 
 // Adds a * b with all of its digits, even if it's too large or too small to be a float.
 pub fn Total.add_product(edit self, a: F64, b: F64) {
+  claim @is_finite() == ((old self).is_finite() and a.is_finite() and b.is_finite())
+  claim if a.is_finite() and b.is_finite() {
+    @units() == (old self).units() + steps_of(a) * steps_of(b) and @kind == old @kind
+  }
+
   if parts_of(a) is some(left) and parts_of(b) is some(right) {
     product = i128(left.significand) * right.significand
     position = left.scale + right.scale
+    proof product_of_parts(left, right)
+    proof accumulator.next_piece(position)
     @finite_part.add(Int(product & ((1 << piece_bits) - 1)), position)
     @finite_part.add(Int(product >> piece_bits), position + piece_bits)
   } else {
@@ -77,7 +109,15 @@ pub fn Total.add_product(edit self, a: F64, b: F64) {
   }
 }
 
-pub fn Total.subtract_product(edit self, a: F64, b: F64) { @add_product(-a, b) }
+pub fn Total.subtract_product(edit self, a: F64, b: F64) {
+  claim @is_finite() == ((old self).is_finite() and a.is_finite() and b.is_finite())
+  claim if a.is_finite() and b.is_finite() {
+    @units() == (old self).units() - steps_of(a) * steps_of(b) and @kind == old @kind
+  }
+
+  proof negation_flips_the_sign(a)
+  @add_product(-a, b)
+}
 
 // Adds each term. On a long list that's faster than calling `add`.
 pub fn Total.add_all(edit self, terms: [F64]) {
@@ -108,12 +148,18 @@ pub fn Total.add_dot(edit self, left: [F64], right: [F64]) {
 
 // Adds all of another total's terms.
 pub fn Total.merge(edit self, other: Total) {
+  claim @is_finite() == ((old self).is_finite() and other.is_finite())
+  claim @units() == (old self).units() + other.units()
+
   @finite_part.merge(other.finite_part, negate: false)
   @kind = @kind.plus(other.kind)
 }
 
 // Subtracts all of another total's terms.
 pub fn Total.subtract_total(edit self, other: Total) {
+  claim @is_finite() == ((old self).is_finite() and other.is_finite())
+  claim @units() == (old self).units() - other.units()
+
   @finite_part.merge(other.finite_part, negate: true)
   @kind = @kind.plus(other.kind.negated())
 }
@@ -127,6 +173,9 @@ pub fn Total.is_finite(self) -> Bool { @kind == :finite }
 //
 // It fails only if the total is finite and the rounded result is too large for a float.
 pub fn Total.round(self, direction: Round = :half_even) -> F64 fails Overflow {
+  claim fails == (@is_finite() and overflows(@units(), direction))
+  claim if succeeds and @is_finite() { rounds_to(@units(), direction, result) }
+
   match @kind {
     :finite => rounding.to_float(@finite_part.to_integer(), direction)
     :infinity => F64.infinity()
@@ -139,6 +188,8 @@ pub fn Total.round(self, direction: Round = :half_even) -> F64 fails Overflow {
 // each of the others is the nearest float to what's left. Zero has none, and a total that isn't
 // finite has just its infinity or NaN.
 pub fn Total.to_floats(self) -> List<F64> fails Overflow | Underflow {
+  claim if succeeds and @is_finite() { result.sum(x => meaning.units_of(x)) == @units() }
+
   var rest = copy self
   floats = rest.remove_floats(max_floats)
   if @is_finite() and not rest.finite_part.to_integer().is_zero() { fail Underflow {} }
@@ -153,8 +204,16 @@ pub fn Total.leading_floats(self, count: Size) -> List<F64> fails Overflow {
 }
 
 fn Total.remove_floats(edit self, count: Size) -> List<F64> fails Overflow {
+  claim if succeeds and (old self).is_finite() {
+    result.sum(x => meaning.units_of(x)) + @units() == (old self).units()
+  }
+
   var floats = List<F64>()
   for _ in 0..count {
+    invariant if (old self).is_finite() {
+      @is_finite() and floats.sum(x => meaning.units_of(x)) + @units() == (old self).units()
+    }
+
     nearest = @round()
     if nearest == 0.0 { break }
     floats.push(nearest)
@@ -168,6 +227,10 @@ fn Total.remove_floats(edit self, count: Size) -> List<F64> fails Overflow {
 // Returns -1, 0 or 1 as this total is less than, equal to or greater than the other, with no
 // rounding. Returns none if either is NaN.
 pub fn Total.compare(self, other: Total) -> Int? {
+  claim if @is_finite() and other.is_finite() {
+    result == if @units() < other.units() { -1 } else if @units() == other.units() { 0 } else { 1 }
+  }
+
   match (@kind, other.kind) {
     (:nan, _) | (_, :nan) => none
     (:finite, :finite) => @finite_part.to_integer().compare(other.finite_part.to_integer())

@@ -3,7 +3,9 @@
 // A total is a whole number of units. The unit is 2^-2148, the square of the smallest float, so
 // every float and every product of two floats is a whole number of them.
 
+import big { power }
 import ./accumulator { Piece }
+import ./meaning { steps_of }
 
 // A total's bit at this position is worth 1.
 pub const binary_point = 2148
@@ -25,6 +27,9 @@ pub data Parts { significand: Piece, scale: Scale }
 
 // Returns none for an infinity or a NaN.
 pub inline fn parts_of(x: F64) -> Parts? {
+  claim (result is not none) == x.is_finite()
+  claim if result is some(parts) { parts.significand * power(2, parts.scale) == steps_of(x) }
+
   bits = x.bits()
   exponent = Int((bits >> fraction_bits) & 0x7ff)
   if exponent == 0x7ff { return none }
