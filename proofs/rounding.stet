@@ -39,7 +39,7 @@ proof fn worth_of_fields(scale: Int, significand: Int) {
   big.exponents_add(2, scale, 1074)
 }
 
-proof fn next_float_is_larger(bits: Int) {
+pub proof fn next_float_is_larger(bits: Int) {
   require bits >= 0
 
   claim 0 <= units_of_bits(bits) < units_of_bits(bits + 1)

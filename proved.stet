@@ -1,0 +1,117 @@
+// Laws about several calls. This file is only here for its proofs, and users can't import it.
+
+import ./exactsum { Total }
+import ./meaning { steps_of, units_of }
+import ./rounding
+
+pub type Term = float(F64) | product(F64, F64)
+
+spec fn Term.is_finite(self) -> Bool {
+  match self {
+    :float(x) => x.is_finite()
+    :product(a, b) => a.is_finite() and b.is_finite()
+  }
+}
+
+spec fn Term.units(self) -> Int {
+  match self {
+    :float(x) => units_of(x)
+    :product(a, b) => steps_of(a) * steps_of(b)
+  }
+}
+
+pub fn total_of(terms: [Term]) -> Total {
+  claim if terms.all(term => term.is_finite()) {
+    result.is_finite() and result.units() == terms.sum(term => term.units())
+  }
+
+  var total = Total.new()
+  for at, term in terms {
+    invariant if terms[..at].all(each => each.is_finite()) {
+      total.is_finite() and total.units() == terms[..at].sum(each => each.units())
+    }
+
+    match term {
+      :float(x) => total.add(x)
+      :product(a, b) => total.add_product(a, b)
+    }
+  }
+
+  total
+}
+
+pub proof fn order_is_ignored(terms: [Term], shuffled: [Term]) {
+  require is_permutation(terms, shuffled), terms.all(term => term.is_finite())
+
+  claim total_of(terms) == total_of(shuffled)
+}
+
+pub fn grouping_is_ignored(terms: [Term], split: Size) -> Bool {
+  require split <= terms.size
+
+  claim if terms.all(term => term.is_finite()) { result }
+
+  var merged = total_of(terms[..split])
+  merged.merge(total_of(terms[split..]))
+  merged == total_of(terms)
+}
+
+pub fn subtracting_restores(total: Total, x: F64, a: F64, b: F64) -> Bool {
+  claim if x.is_finite() and a.is_finite() and b.is_finite() { result }
+
+  var changed = copy total
+  changed.add(x)
+  changed.add_product(a, b)
+  changed.subtract(x)
+  changed.subtract_product(a, b)
+  changed == total
+}
+
+fn rounded_bits(total: Total, direction: Round) -> u64? {
+  (total.round(direction) catch _ { return none }).bits()
+}
+
+pub proof fn equal_totals_give_the_same_bits(left: Total, right: Total, direction: Round) {
+  require left == right
+
+  claim rounded_bits(left, direction) == rounded_bits(right, direction)
+}
+
+// The rest are about harm that rounding must never do, and don't rely on how it's defined.
+
+pub proof fn bounds_hold(total: Total) {
+  require total.is_finite()
+
+  claim if total.round(:floor) returns low { units_of(low) <= total.units() }
+  claim if total.round(:ceiling) returns high { units_of(high) >= total.units() }
+}
+
+pub proof fn no_float_is_nearer(total: Total, other: F64) {
+  require total.is_finite(), other.is_finite()
+
+  claim if total.round() returns nearest { distance(total, nearest) <= distance(total, other) }
+
+  if total.round() returns nearest {
+    (chosen, rival) = (meaning.size_bits(nearest), meaning.size_bits(other))
+    rounding.floats_are_in_order(0, rival)
+    if chosen > 0 { rounding.floats_are_in_order(0, chosen - 1) }
+    if rival < chosen { rounding.floats_are_in_order(rival, chosen - 1) }
+    if rival > chosen { rounding.floats_are_in_order(chosen + 1, rival) }
+    if chosen > 0 { rounding.floats_are_in_order(chosen - 1, chosen) }
+    rounding.floats_are_in_order(chosen, chosen + 1)
+  }
+}
+
+spec fn distance(total: Total, x: F64) -> Int {
+  max(total.units() - units_of(x), units_of(x) - total.units())
+}
+
+pub proof fn a_total_in_range_never_overflows(total: Total, bound: F64, direction: Round) {
+  require bound.is_finite(), -units_of(bound) <= total.units() <= units_of(bound)
+
+  claim rounded_bits(total, direction) is not none
+
+  rounding.floats_are_in_order(0, meaning.size_bits(bound))
+  rounding.floats_are_in_order(meaning.size_bits(bound), meaning.infinity_bits - 1)
+  rounding.next_float_is_larger(meaning.infinity_bits - 1)
+}
