@@ -43,7 +43,6 @@ pub fn Accumulator.new() -> Accumulator {
   claim result.value() == 0
 
   limbs = List.filled(first_limb_count, i128(0))
-  proof zeros_add_nothing(limbs, 0)
   Accumulator { limbs, load: 0 }
 }
 
@@ -54,7 +53,6 @@ pub fn Accumulator.from_integer(number: Integer) -> Accumulator {
   var limbs = words.map(word => if number.negative { -i128(word) } else { i128(word) })
   proof worth_of_words(words, limbs, number.negative)
   limbs.grow_to(first_limb_count, 0)
-  proof zeros_add_nothing(limbs, words.size)
   Accumulator { limbs, load: 1 }
 }
 
@@ -75,7 +73,6 @@ pub fn Accumulator.add_wide(edit self, number: i128, position: Position) {
 
   claim @value() == (old self).value() + number * power(2, position)
 
-  proof next_piece(position)
   proof next_piece(position + piece_bits)
   mask = (1 << piece_bits) - 1
   @add(Int(number & mask), position)
@@ -87,7 +84,7 @@ pub fn Accumulator.add_wide(edit self, number: i128, position: Position) {
 inline fn shifted(piece: Piece, shift: Int) -> i128 {
   require 0 <= shift < 64
 
-  claim result == piece * (1 << shift) by { cases shift }
+  claim result == piece * (1 << shift)
   claim -(1 << 116) <= result <= 1 << 116
 
   (i128((piece >> 1) >> (63 - shift)) << 64) + (u64.wrap(piece) <<% shift)
@@ -101,11 +98,6 @@ pub fn Accumulator.merge(edit self, other: Accumulator, negate: Bool) {
   proof zeros_add_nothing(@limbs, old @limbs.size)
   spec before = @limbs
   for at, limb in other.limbs {
-    invariant @limbs.size == before.size and @limbs[at..] == before[at..]
-    invariant every i in 0..at {
-      @limbs[i] == before[i] + if negate { -other.limbs[i] } else { other.limbs[i] }
-    }
-
     @limbs[at] += if negate { -limb } else { limb }
   }
 
@@ -132,16 +124,13 @@ fn carry(edit limbs: List<i128>) {
 
   var carried: i128 = 0
   for at in 0..limbs.size {
-    invariant limbs.size == (old limbs).size and limbs[at..] == (old limbs)[at..]
+    // The carry stays small, so adding it can't overflow the next limb.
     invariant -radix < carried < radix and is_within(limbs[..at], 1)
     invariant worth(limbs[..at]) + carried * power(2, 64 * at) == worth((old limbs)[..at])
 
-    spec done = limbs[..at]
     sum = limbs[at] + carried
     limbs[at] = sum % radix
     carried = sum / radix
-    prove limbs[..at] == done
-    proof next_limb(limbs, at)
     proof next_limb(old limbs, at)
   }
 

@@ -86,7 +86,6 @@ pub fn Total.subtract(edit self, x: F64) {
     @units() == (old self).units() - meaning.units_of(x) and @kind == old @kind
   }
 
-  proof negation_flips_the_sign(x)
   @add(-x)
 }
 
@@ -115,7 +114,6 @@ pub fn Total.subtract_product(edit self, a: F64, b: F64) {
     @units() == (old self).units() - steps_of(a) * steps_of(b) and @kind == old @kind
   }
 
-  proof negation_flips_the_sign(a)
   @add_product(-a, b)
 }
 

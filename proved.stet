@@ -93,8 +93,6 @@ pub proof fn no_float_is_nearer(total: Total, other: F64) {
 
   if total.round() returns nearest {
     (chosen, rival) = (meaning.size_bits(nearest), meaning.size_bits(other))
-    rounding.floats_are_in_order(0, rival)
-    if chosen > 0 { rounding.floats_are_in_order(0, chosen - 1) }
     if rival < chosen { rounding.floats_are_in_order(rival, chosen - 1) }
     if rival > chosen { rounding.floats_are_in_order(chosen + 1, rival) }
     if chosen > 0 { rounding.floats_are_in_order(chosen - 1, chosen) }
@@ -111,7 +109,6 @@ pub proof fn a_total_in_range_never_overflows(total: Total, bound: F64, directio
 
   claim rounded_bits(total, direction) is not none
 
-  rounding.floats_are_in_order(0, meaning.size_bits(bound))
   rounding.floats_are_in_order(meaning.size_bits(bound), meaning.infinity_bits - 1)
   rounding.next_float_is_larger(meaning.infinity_bits - 1)
 }

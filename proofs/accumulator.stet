@@ -9,7 +9,6 @@ proof fn next_limb(limbs: [i128], at: Int) {
   claim power(2, 64 * (at + 1)) == (1 << 64) * power(2, 64 * at)
 
   big.exponents_add(2, 64, 64 * at)
-  big.power_of_two_is_shift(64)
 }
 
 proof fn next_word(words: [u64], at: Int) {
@@ -18,8 +17,6 @@ proof fn next_word(words: [u64], at: Int) {
   claim big.limbs_value(words[..at + 1])
     == big.limbs_value(words[..at]) + words[at] * power(2, 64 * at)
   claim big.limbs_value(words[..at]) < power(2, 64 * at)
-
-  prove words[..at + 1] == words[..at] + [words[at]]
 
   big.value_after_push(words[..at], words[at])
   big.value_upper_bound(words[..at])
@@ -30,9 +27,6 @@ pub proof fn next_piece(position: Int) {
   require position >= 0
 
   claim power(2, position + piece_bits) == (1 << piece_bits) * power(2, position)
-
-  big.exponents_add(2, position, piece_bits)
-  big.power_of_two_is_shift(piece_bits)
 }
 
 proof fn shifts_combine(piece: Int, shift: Int, base: Int) {
@@ -40,7 +34,6 @@ proof fn shifts_combine(piece: Int, shift: Int, base: Int) {
 
   claim piece * (1 << shift) * power(2, base) == piece * power(2, base + shift)
 
-  big.exponents_add(2, base, shift)
   big.power_of_two_is_shift(shift)
 }
 
@@ -59,11 +52,7 @@ proof fn worth_after_store(before: [i128], after: [i128], at: Int) {
   claim worth(after) == worth(before) + (after[at] - before[at]) * power(2, 64 * at)
 
   last = before.size - 1
-  if at < last {
-    worth_after_store(before[..last], after[..last], at)
-  } else {
-    prove after[..last] == before[..last]
-  }
+  if at < last { worth_after_store(before[..last], after[..last], at) }
 }
 
 proof fn worth_of_sum(left: [i128], right: [i128], sum: [i128], negate: Bool) {

@@ -2,11 +2,6 @@
 
 part of exactsum
 
-proof fn negation_flips_the_sign(x: F64) {
-  claim (-x).is_finite() == x.is_finite()
-  claim if x.is_finite() { steps_of(-x) == -steps_of(x) }
-}
-
 proof fn product_of_parts(left: floats.Parts, right: floats.Parts) {
   claim left.significand * right.significand * power(2, left.scale + right.scale)
     == (left.significand * power(2, left.scale)) * (right.significand * power(2, right.scale))

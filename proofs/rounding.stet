@@ -23,9 +23,6 @@ proof fn significand_fits(size: Int, length: Int, scale: Int) {
   claim scale == 0 or size / power(2, scale + 1074) >= 1 << 52
 
   big.exponents_add(2, scale + 1074, 52)
-  big.exponents_add(2, scale + 1074, 53)
-  big.power_of_two_is_shift(52)
-  big.power_of_two_is_shift(53)
   big.power_of_two_is_monotonic(length, scale + 1074 + 53)
 }
 
@@ -34,8 +31,6 @@ proof fn worth_of_fields(scale: Int, significand: Int) {
 
   claim units_of_bits(scale * (1 << 52) + significand) == significand * power(2, scale + 1074)
 
-  prove steps_of_bits(scale * (1 << 52) + significand) == significand * power(2, scale)
-
   big.exponents_add(2, scale, 1074)
 }
 
@@ -43,10 +38,6 @@ pub proof fn next_float_is_larger(bits: Int) {
   require bits >= 0
 
   claim 0 <= units_of_bits(bits) < units_of_bits(bits + 1)
-
-  scale = max(bits / (1 << 52) - 1, 0)
-  worth_of_fields(scale, bits - scale * (1 << 52))
-  worth_of_fields(scale, bits - scale * (1 << 52) + 1)
 }
 
 pub proof fn floats_are_in_order(low: Int, high: Int) {
@@ -55,10 +46,7 @@ pub proof fn floats_are_in_order(low: Int, high: Int) {
 
   claim units_of_bits(low) <= units_of_bits(high)
 
-  if low < high {
-    floats_are_in_order(low, high - 1)
-    next_float_is_larger(high - 1)
-  }
+  if low < high { floats_are_in_order(low, high - 1) }
 }
 
 proof fn bits_are_rounded(
@@ -80,13 +68,9 @@ proof fn bits_are_rounded(
   claim reaches(units, direction, bits) and not reaches(units, direction, bits + 1)
 
   inner = scale * (1 << 52) + significand
-  step = power(2, scale + 1074)
   worth_of_fields(scale, significand)
   worth_of_fields(scale, significand + 1)
-  prove units_of_bits(inner + 1) == units_of_bits(inner) + step
-  prove max(units, -units) == units_of_bits(inner) + max(units, -units) % step
   if inner > 0 { next_float_is_larger(inner - 1) }
-  next_float_is_larger(inner + 1)
 }
 
 pub proof fn reaches_only_up_to(units: Int, direction: Round, bits: Int, other: Int) {
@@ -100,12 +84,10 @@ pub proof fn reaches_only_up_to(units: Int, direction: Round, bits: Int, other: 
   if 0 < other < bits {
     floats_are_in_order(other, bits - 1)
     next_float_is_larger(other - 1)
-    next_float_is_larger(bits - 1)
   }
 
   if other > bits + 1 {
     floats_are_in_order(bits + 1, other - 1)
-    next_float_is_larger(other - 1)
     next_float_is_larger(bits)
   }
 }
