@@ -67,6 +67,7 @@ pub fn Total.of(terms: [F64]) -> Total {
 }
 
 pub fn Total.add(edit self, x: F64) {
+  claim never panics
   claim @is_finite() == ((old self).is_finite() and x.is_finite())
   claim if x.is_finite() {
     @units() == (old self).units() + meaning.units_of(x) and @kind == old @kind
@@ -81,6 +82,7 @@ pub fn Total.add(edit self, x: F64) {
 }
 
 pub fn Total.subtract(edit self, x: F64) {
+  claim never panics
   claim @is_finite() == ((old self).is_finite() and x.is_finite())
   claim if x.is_finite() {
     @units() == (old self).units() - meaning.units_of(x) and @kind == old @kind
@@ -91,6 +93,7 @@ pub fn Total.subtract(edit self, x: F64) {
 
 // Adds a * b with all of its digits, even if it's too large or too small to be a float.
 pub fn Total.add_product(edit self, a: F64, b: F64) {
+  claim never panics
   claim @is_finite() == ((old self).is_finite() and a.is_finite() and b.is_finite())
   claim if a.is_finite() and b.is_finite() {
     @units() == (old self).units() + steps_of(a) * steps_of(b) and @kind == old @kind
@@ -109,6 +112,7 @@ pub fn Total.add_product(edit self, a: F64, b: F64) {
 }
 
 pub fn Total.subtract_product(edit self, a: F64, b: F64) {
+  claim never panics
   claim @is_finite() == ((old self).is_finite() and a.is_finite() and b.is_finite())
   claim if a.is_finite() and b.is_finite() {
     @units() == (old self).units() - steps_of(a) * steps_of(b) and @kind == old @kind
@@ -146,6 +150,7 @@ pub fn Total.add_dot(edit self, left: [F64], right: [F64]) {
 
 // Adds all of another total's terms.
 pub fn Total.merge(edit self, other: Total) {
+  claim never panics
   claim @is_finite() == ((old self).is_finite() and other.is_finite())
   claim @units() == (old self).units() + other.units()
 
@@ -155,6 +160,7 @@ pub fn Total.merge(edit self, other: Total) {
 
 // Subtracts all of another total's terms.
 pub fn Total.subtract_total(edit self, other: Total) {
+  claim never panics
   claim @is_finite() == ((old self).is_finite() and other.is_finite())
   claim @units() == (old self).units() - other.units()
 
@@ -171,6 +177,7 @@ pub fn Total.is_finite(self) -> Bool { @kind == :finite }
 //
 // It fails only if the total is finite and the rounded result is too large for a float.
 pub fn Total.round(self, direction: Round = :half_even) -> F64 fails Overflow {
+  claim never panics
   claim fails == (@is_finite() and overflows(@units(), direction))
   claim if succeeds and @is_finite() { rounds_to(@units(), direction, result) }
 
@@ -225,6 +232,7 @@ fn Total.remove_floats(edit self, count: Size) -> List<F64> fails Overflow {
 // Returns -1, 0 or 1 as this total is less than, equal to or greater than the other, with no
 // rounding. Returns none if either is NaN.
 pub fn Total.compare(self, other: Total) -> Int? {
+  claim never panics
   claim if @is_finite() and other.is_finite() {
     result == if @units() < other.units() { -1 } else if @units() == other.units() { 0 } else { 1 }
   }
