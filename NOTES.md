@@ -17,3 +17,12 @@
 5. Overflow is reported only if the final rounded total is too large.
 6. Totals compare by their exact values, however small the difference.
 7. The list of floats adds up to exactly the total.
+
+## Other rules
+- A total that isn't zero keeps its sign if it rounds to zero, so a tiny negative total gives -0.0.
+- Subtracting an infinity adds its opposite, so it doesn't undo adding one: the total becomes NaN.
+- Two NaN totals are `==`, although `compare` gives none for them.
+- A zero total's list of floats is empty, and an infinite or NaN total's is just that value.
+- A total has no largest value. If merges take it past the range of products, it grows.
+- Text has no exponent, and at most 537 hexadecimal digits after the point. Anything else is refused.
+  Capital digits and extra zeros are read, but never written.

@@ -2,10 +2,10 @@
 A Stet package that adds floats (F64) and their products with no rounding until the end. The same
 terms give the same bits, however they're ordered or split among machines.
 
-Add it to a program with `stet add PATH/TO/THIS/FOLDER math/exactsum`.
+Add it to a program with `stet add PATH/TO/THIS/FOLDER local/exactsum`.
 
 ```stet
-import math/exactsum { Total }
+import local/exactsum { Total }
 
 fn main() {
   Console.print("{exactsum.sum([1e100, 1.0, -1e100])}")  // 1
@@ -33,7 +33,7 @@ demo/main.stet is a longer example, which `stet build demo/main.stet -o tmp/demo
 | `add_product(a, b)`, `subtract_product(a, b)`, `add_dot(left, right)` | Adds or subtracts exact products. A dot product panics if its lists differ in size. |
 | `merge(other)`, `subtract_total(other)` | Adds or subtracts another total. |
 | `compare(other)`, `==` | Compares exact values. `compare` gives -1, 0 or 1, or none for a NaN. |
-| `round(direction)` | Returns a float, or fails with `Overflow` if that would be too large. |
+| `round(direction)` | Returns a float, or fails with `Overflow` if that would be too large. The failure's `substitute` is the infinity or largest float that IEEE 754 would give. |
 | `to_floats()` | Returns at most 40 floats that add up to exactly the total, largest first. It fails with `Overflow` as `round()` does, or with `Underflow` if products left digits below 2^-1074. |
 | `leading_floats(count)` | Returns the first few of those, and drops the other digits. |
 | `is_finite()` | Says whether all the terms were finite. |
@@ -58,5 +58,25 @@ plain float loop takes 1.3.
 | `add` | 5 | 5 |
 | `add_product` | 10 | 10 |
 
-## What's tested
-Everything is tested against a plain model on big integers.
+## What's proved
+For finite terms that are added or subtracted one at a time, and for totals that are merged or
+subtracted:
+- A total is exactly the sum of its floats and products.
+- The same terms give equal totals in any order or grouping, and equal totals round to the same bits.
+- Adding a term and subtracting it restores the total.
+- `round` gives the correctly rounded float in each of the seven directions, and fails exactly when
+  that's too large. `:floor` and `:ceiling` enclose the total, no float is nearer than the default
+  result, and a total within the floats' range never overflows.
+- `compare` orders finite totals by their exact values.
+- None of these calls panics, for any input.
+
+meaning.stet says what a float is worth and what rounding means, and proved.stet has the laws.
+
+That the floats from `to_floats` add up to the total is checked on every call.
+
+## What's only tested
+- The calls that take lists: `sum`, `dot`, `Total.of`, `add_all` and `add_dot`. They have faster code
+  of their own, which is compared with a model on big integers and with the proved calls.
+- Which floats `to_floats` and `leading_floats` give, how many, and when they fail.
+- Writing a total as text, JSON or bytes, and reading it back.
+- Which infinity or NaN a total becomes and how those compare, and an overflow's `substitute`.
