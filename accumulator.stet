@@ -6,7 +6,6 @@
 part proofs/accumulator
 
 import big { Integer, Nat, power }
-import hint
 
 // What one addition can take, which is as wide as a float's significand.
 pub const piece_bits = 53
@@ -108,7 +107,6 @@ pub fn Accumulator.merge(edit self, other: Accumulator, negate: Bool) {
 
 inline fn carry_if_full(edit limbs: List<i128>, edit load: Int) {
   if load > max_load {
-    hint.cold_path()
     carry(edit limbs)
     load = 1
   }

@@ -1,7 +1,6 @@
 // Adds long lists quickly. Terms with the same exponent line up already, so each goes into its
 // exponent's bin with no shifting, and the bins go into the accumulator at the end.
 
-import hint
 import ./accumulator { Accumulator }
 import ./floats { Kind, fraction_bits, max_scale, parts_of, smallest_float_position }
 
@@ -44,7 +43,6 @@ pub fn add_all(edit accumulator: Accumulator, terms: [F64]) -> Kind {
 
 // Returns false, and adds nothing, if this is a bin of infinities and NaNs.
 fn add_bin(edit accumulator: Accumulator, bin: Bin, sum: u64) -> Bool {
-  hint.no_inline()
   scale = max(bin & 0x7ff, 1) - 1
   if scale > max_scale { return false }
   signed = if bin < 0x800 { i128(sum) } else { -i128(sum) }
