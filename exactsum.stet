@@ -10,7 +10,7 @@ import ./accumulator { Accumulator, piece_bits }
 import ./bins
 import ./floats { Kind, parts_of, smallest_float_position }
 import ./hexadecimal
-import ./meaning { overflows, rounds_to, steps_of }
+import ./meaning { kind_of, kind_of_product, overflows, rounds_to, steps_of }
 import ./narrow
 import ./rounding
 
@@ -53,6 +53,9 @@ pub type Total { finite_part: Accumulator, kind: Kind }
 // The exact value of a finite total, in units of 2^-2148.
 pub spec fn Total.units(self) -> Int { @finite_part.value() }
 
+// Whether a total is finite, and if it isn't, which infinity or NaN it is.
+internal spec fn Total.which_kind(self) -> Kind { @kind }
+
 // Returns a total of zero.
 pub fn Total.new() -> Total {
   claim result.is_finite() and result.units() == 0
@@ -69,9 +72,8 @@ pub fn Total.of(terms: [F64]) -> Total {
 pub fn Total.add(edit self, x: F64) {
   claim never panics
   claim @is_finite() == ((old self).is_finite() and x.is_finite())
-  claim if x.is_finite() {
-    @units() == (old self).units() + meaning.units_of(x) and @kind == old @kind
-  }
+  claim @kind == (old @kind).plus(kind_of(x))
+  claim if x.is_finite() { @units() == (old self).units() + meaning.units_of(x) }
 
   if parts_of(x) is some(parts) {
     proof big.exponents_add(2, parts.scale, smallest_float_position)
@@ -84,9 +86,8 @@ pub fn Total.add(edit self, x: F64) {
 pub fn Total.subtract(edit self, x: F64) {
   claim never panics
   claim @is_finite() == ((old self).is_finite() and x.is_finite())
-  claim if x.is_finite() {
-    @units() == (old self).units() - meaning.units_of(x) and @kind == old @kind
-  }
+  claim @kind == (old @kind).plus(kind_of(x).negated())
+  claim if x.is_finite() { @units() == (old self).units() - meaning.units_of(x) }
 
   @add(-x)
 }
@@ -95,8 +96,9 @@ pub fn Total.subtract(edit self, x: F64) {
 pub fn Total.add_product(edit self, a: F64, b: F64) {
   claim never panics
   claim @is_finite() == ((old self).is_finite() and a.is_finite() and b.is_finite())
+  claim @kind == (old @kind).plus(kind_of_product(a, b))
   claim if a.is_finite() and b.is_finite() {
-    @units() == (old self).units() + steps_of(a) * steps_of(b) and @kind == old @kind
+    @units() == (old self).units() + steps_of(a) * steps_of(b)
   }
 
   if parts_of(a) is some(left) and parts_of(b) is some(right) {
@@ -114,8 +116,9 @@ pub fn Total.add_product(edit self, a: F64, b: F64) {
 pub fn Total.subtract_product(edit self, a: F64, b: F64) {
   claim never panics
   claim @is_finite() == ((old self).is_finite() and a.is_finite() and b.is_finite())
+  claim @kind == (old @kind).plus(kind_of_product(a, b).negated())
   claim if a.is_finite() and b.is_finite() {
-    @units() == (old self).units() - steps_of(a) * steps_of(b) and @kind == old @kind
+    @units() == (old self).units() - steps_of(a) * steps_of(b)
   }
 
   @add_product(-a, b)
@@ -152,6 +155,7 @@ pub fn Total.add_dot(edit self, left: [F64], right: [F64]) {
 pub fn Total.merge(edit self, other: Total) {
   claim never panics
   claim @is_finite() == ((old self).is_finite() and other.is_finite())
+  claim @kind == (old @kind).plus(other.kind)
   claim @units() == (old self).units() + other.units()
 
   @finite_part.merge(other.finite_part, negate: false)
@@ -162,6 +166,7 @@ pub fn Total.merge(edit self, other: Total) {
 pub fn Total.subtract_total(edit self, other: Total) {
   claim never panics
   claim @is_finite() == ((old self).is_finite() and other.is_finite())
+  claim @kind == (old @kind).plus(other.kind.negated())
   claim @units() == (old self).units() - other.units()
 
   @finite_part.merge(other.finite_part, negate: true)
@@ -180,6 +185,10 @@ pub fn Total.round(self, direction: Round = :half_even) -> F64 fails Overflow {
   claim never panics
   claim fails == (@is_finite() and overflows(@units(), direction))
   claim if succeeds and @is_finite() { rounds_to(@units(), direction, result) }
+  claim if succeeds { kind_of(result) == @kind }
+  claim if fails Overflow { substitute } {
+    identical(substitute, meaning.substitute_for(@units(), direction))
+  }
 
   match @kind {
     :finite => rounding.to_float(@finite_part.to_integer(), direction)
@@ -237,6 +246,8 @@ pub fn Total.compare(self, other: Total) -> Int? {
     result == if @units() < other.units() { -1 } else if @units() == other.units() { 0 } else { 1 }
   }
 
+  claim (result is none) == (@kind == :nan or other.kind == :nan)
+
   match (@kind, other.kind) {
     (:nan, _) | (_, :nan) => none
     (:finite, :finite) => @finite_part.to_integer().compare(other.finite_part.to_integer())
@@ -249,6 +260,8 @@ pub fn Total.compare(self, other: Total) -> Int? {
 // Totals are equal if nothing can tell them apart. So unlike floats, two NaN totals are equal.
 Total is Equal {
   fn equals(self, other: Total) -> Bool {
+    claim result == (@kind == other.kind and (not @is_finite() or @units() == other.units()))
+
     @kind == other.kind and (@kind == :nan or @compare(other) == 0)
   }
 }

@@ -5,7 +5,7 @@
 
 import big { power }
 import ./accumulator { Piece }
-import ./meaning { steps_of }
+import ./meaning { kind_of, kind_of_sum, steps_of }
 
 // A total's bit at this position is worth 1.
 pub const binary_point = 2148
@@ -44,12 +44,16 @@ pub inline fn parts_of(x: F64) -> Parts? {
 pub type Kind = finite | infinity | negative_infinity | nan
 
 pub fn Kind.of(x: F64) -> Kind {
+  claim result == kind_of(x)
+
   if x.is_finite() { return :finite }
   if x.is_nan() { :nan } else if x > 0.0 { :infinity } else { :negative_infinity }
 }
 
 // The kind of a sum, as in IEEE 754.
 pub fn Kind.plus(self, other: Kind) -> Kind {
+  claim result == kind_of_sum([self, other])
+
   if self == :finite { other } else if other == :finite or other == self { self } else { :nan }
 }
 

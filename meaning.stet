@@ -1,7 +1,8 @@
 // What floats are worth and what rounding means, for claims. This is written from IEEE 754, and
-// shares nothing with the code that it judges.
+// shares only the names of the kinds with the code that it judges.
 
 import big { power }
+import ./floats { Kind }
 
 // What a float with no sign is worth, in steps of 2^-1074. Exponents have no limit here, so the
 // bits of infinity are worth 2^1024.
@@ -26,6 +27,27 @@ pub spec fn units_of(x: F64) -> Int { steps_of(x) * power(2, 1074) }
 
 pub spec fn units_of_bits(bits: Int) -> Int { steps_of_bits(bits) * power(2, 1074) }
 
+pub spec fn kind_of(x: F64) -> Kind {
+  if size_bits(x) < infinity_bits { return :finite }
+  if size_bits(x) > infinity_bits { return :nan }
+  if has_minus(x) { :negative_infinity } else { :infinity }
+}
+
+// The kind of an exact product, which is finite whenever both of its factors are.
+pub spec fn kind_of_product(a: F64, b: F64) -> Kind {
+  if kind_of(a) == :finite and kind_of(b) == :finite { return :finite }
+  if kind_of(a) == :nan or kind_of(b) == :nan { return :nan }
+  if size_bits(a) == 0 or size_bits(b) == 0 { return :nan }
+  if has_minus(a) == has_minus(b) { :infinity } else { :negative_infinity }
+}
+
+// The kind of an exact sum, which only depends on which kinds are among its terms.
+pub spec fn kind_of_sum(kinds: [Kind]) -> Kind {
+  if kinds.has(:nan) or kinds.has(:infinity) and kinds.has(:negative_infinity) { return :nan }
+  if kinds.has(:infinity) { return :infinity }
+  if kinds.has(:negative_infinity) { :negative_infinity } else { :finite }
+}
+
 // Whether a number of units rounds to a float whose size is at least that of these bits.
 pub spec fn reaches(units: Int, direction: Round, bits: Int) -> Bool {
   if bits <= 0 { return true }
@@ -44,6 +66,13 @@ pub spec fn reaches(units: Int, direction: Round, bits: Int) -> Bool {
 
 pub spec fn overflows(units: Int, direction: Round) -> Bool {
   reaches(units, direction, infinity_bits)
+}
+
+// What IEEE 754 gives in place of a number that overflows.
+pub spec fn substitute_for(units: Int, direction: Round) -> F64 {
+  is_toward_zero = direction == :down or direction == if units < 0 { Round.ceiling } else { :floor }
+  size = if is_toward_zero { F64.max_value() } else { F64.infinity() }
+  if units < 0 { -size } else { size }
 }
 
 pub spec fn rounds_to(units: Int, direction: Round, x: F64) -> Bool {

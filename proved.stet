@@ -1,7 +1,8 @@
 // Laws about several calls. This file is only here for its proofs, and users can't import it.
 
 import ./exactsum { Total }
-import ./meaning { steps_of, units_of }
+import ./floats { Kind }
+import ./meaning { kind_of, kind_of_product, kind_of_sum, steps_of, units_of }
 import ./rounding
 
 pub type Term = float(F64) | product(F64, F64)
@@ -13,6 +14,13 @@ spec fn Term.is_finite(self) -> Bool {
   }
 }
 
+spec fn Term.kind(self) -> Kind {
+  match self {
+    :float(x) => kind_of(x)
+    :product(a, b) => kind_of_product(a, b)
+  }
+}
+
 spec fn Term.units(self) -> Int {
   match self {
     :float(x) => units_of(x)
@@ -21,12 +29,15 @@ spec fn Term.units(self) -> Int {
 }
 
 pub fn total_of(terms: [Term]) -> Total {
+  claim result.which_kind() == kind_of_sum(terms.map(term => term.kind()))
+  claim result.is_finite() == terms.all(term => term.is_finite())
   claim if terms.all(term => term.is_finite()) {
     result.is_finite() and result.units() == terms.sum(term => term.units())
   }
 
   var total = Total.new()
   for at, term in terms {
+    invariant total.which_kind() == kind_of_sum(terms[..at].map(each => each.kind()))
     invariant if terms[..at].all(each => each.is_finite()) {
       total.is_finite() and total.units() == terms[..at].sum(each => each.units())
     }
@@ -41,7 +52,7 @@ pub fn total_of(terms: [Term]) -> Total {
 }
 
 pub proof fn order_is_ignored(terms: [Term], shuffled: [Term]) {
-  require is_permutation(terms, shuffled), terms.all(term => term.is_finite())
+  require is_permutation(terms, shuffled)
 
   claim total_of(terms) == total_of(shuffled)
 }
@@ -49,11 +60,41 @@ pub proof fn order_is_ignored(terms: [Term], shuffled: [Term]) {
 pub fn grouping_is_ignored(terms: [Term], split: Size) -> Bool {
   require split <= terms.size
 
-  claim if terms.all(term => term.is_finite()) { result }
+  claim result
 
-  var merged = total_of(terms[..split])
-  merged.merge(total_of(terms[split..]))
-  merged == total_of(terms)
+  merged(total_of(terms[..split]), total_of(terms[split..])) == total_of(terms)
+}
+
+fn merged(left: Total, right: Total) -> Total {
+  var total = copy left
+  total.merge(right)
+  total
+}
+
+// So however many totals there are, any tree of merges gives the same one.
+pub fn merges_go_in_any_order(a: Total, b: Total, c: Total) -> Bool {
+  claim result
+
+  merged(a, b) == merged(b, a) and merged(merged(a, b), c) == merged(a, merged(b, c))
+}
+
+// This ties the meaning of the kinds to float arithmetic, so that it can't share a slip with the
+// code.
+pub proof fn kinds_act_as_floats_do(a: F64, b: F64) {
+  require not a.is_finite() or not b.is_finite()
+
+  claim kind_of_sum([kind_of(a), kind_of(b)]) == kind_of(a + b)
+  claim kind_of_sum([kind_of(a), kind_of(b).negated()]) == kind_of(a - b)
+  claim kind_of_product(a, b) == kind_of(a * b)
+}
+
+pub proof fn infinities_compare_as_floats_do(left: Total, right: Total, a: F64, b: F64) {
+  require left.which_kind() == kind_of(a), right.which_kind() == kind_of(b)
+  require not a.is_finite() or not b.is_finite()
+
+  claim (left.compare(right) == -1) == (a < b)
+  claim (left.compare(right) == 0) == (a == b)
+  claim (left.compare(right) == 1) == (a > b)
 }
 
 pub fn subtracting_restores(total: Total, x: F64, a: F64, b: F64) -> Bool {

@@ -42,6 +42,9 @@ table rounds_away_from_zero(
 pub fn to_float(units: Integer, direction: Round) -> F64 fails Overflow {
   claim fails == overflows(units.value(), direction)
   claim if succeeds { rounds_to(units.value(), direction, result) }
+  claim if fails Overflow { substitute } {
+    identical(substitute, meaning.substitute_for(units.value(), direction))
+  }
 
   is_negative = units.negative
   length = units.magnitude.bit_length()
