@@ -10,7 +10,10 @@ import ./accumulator { Accumulator, piece_bits }
 import ./bins
 import ./floats { Kind, parts_of, smallest_float_position }
 import ./hexadecimal
-import ./meaning { kind_of, kind_of_product, overflows, rounds_to, steps_of }
+import ./meaning {
+  are_leading_floats, is_negligible, kind_of, kind_of_product, overflows, rounds_to, steps_of,
+  underflows, units_of_sum,
+}
 import ./narrow
 import ./rounding
 
@@ -202,10 +205,22 @@ pub fn Total.round(self, direction: Round = :half_even) -> F64 fails Overflow {
 // each of the others is the nearest float to what's left. Zero has none, and a total that isn't
 // finite has just its infinity or NaN.
 pub fn Total.to_floats(self) -> List<F64> fails Overflow | Underflow {
-  claim if succeeds and @is_finite() { result.sum(x => meaning.units_of(x)) == @units() }
+  spec is_too_large = @is_finite() and overflows(@units(), :half_even)
+  claim never panics
+  claim (fails Overflow { .. }) == is_too_large
+  claim (fails Underflow {}) == (@is_finite() and not is_too_large and underflows(@units()))
+  claim if succeeds and @is_finite() {
+    units_of_sum(result) == @units() and are_leading_floats(result, @units())
+  }
+
+  claim if succeeds { result.size <= max_floats }
+  claim if not @is_finite() {
+    succeeds and result.size == 1 and kind_of(result[0]) == @kind
+  }
 
   var rest = copy self
   floats = rest.remove_floats(max_floats)
+  proof if @is_finite() { only_underflow_is_left(@units(), floats) }
   if @is_finite() and not rest.finite_part.to_integer().is_zero() { fail Underflow {} }
   floats
 }
@@ -213,28 +228,59 @@ pub fn Total.to_floats(self) -> List<F64> fails Overflow | Underflow {
 // Returns up to `count` of the floats that `to_floats` starts with, and drops the other digits,
 // including any that are too small for a float. A count of 2 gives a double-double.
 pub fn Total.leading_floats(self, count: Size) -> List<F64> fails Overflow {
+  claim never panics
+  claim fails == (count > 0 and @is_finite() and overflows(@units(), :half_even))
+  claim if succeeds { result.size <= count }
+  claim if succeeds and @is_finite() {
+    are_leading_floats(result, @units())
+      and (result.size == count or is_negligible(@units() - units_of_sum(result)))
+  }
+
+  claim if count > 0 and not @is_finite() {
+    succeeds and result.size == 1 and kind_of(result[0]) == @kind
+  }
+
   var rest = copy self
   rest.remove_floats(count)
 }
 
 fn Total.remove_floats(edit self, count: Size) -> List<F64> fails Overflow {
-  claim if succeeds and (old self).is_finite() {
-    result.sum(x => meaning.units_of(x)) + @units() == (old self).units()
+  spec whole = (old self).units()
+  spec was_finite = (old self).is_finite()
+  claim never panics
+  claim fails == (count > 0 and was_finite and overflows(whole, :half_even))
+  claim if succeeds { result.size <= min(count, max_floats) }
+  claim if succeeds and was_finite {
+    units_of_sum(result) + @units() == whole and are_leading_floats(result, whole)
+  }
+
+  claim if succeeds and was_finite and (result.size < count or result.size == max_floats) {
+    is_negligible(@units())
+  }
+
+  claim if count > 0 and not was_finite {
+    succeeds and result.size == 1 and kind_of(result[0]) == old @kind
   }
 
   var floats = List<F64>()
-  for _ in 0..count {
-    invariant if (old self).is_finite() {
-      @is_finite() and floats.sum(x => meaning.units_of(x)) + @units() == (old self).units()
+  for taken in 0..count {
+    invariant floats.size == taken <= max_floats and @kind == old @kind
+    invariant units_of_sum(floats) + @units() == whole and are_leading_floats(floats, whole)
+    invariant if taken > 0 {
+      was_finite and not overflows(whole, :half_even) and fits_after(taken, @units())
     }
 
+    proof if taken > 0 { the_rest_never_overflows(taken, @units()) }
     nearest = @round()
+    proof if was_finite { the_rest_shrinks(taken, @units(), nearest) }
+    proof if was_finite { one_more_leading_float(floats, whole, nearest) }
     if nearest == 0.0 { break }
     floats.push(nearest)
     if not @is_finite() { break }
     @subtract(nearest)
   }
 
+  proof if was_finite and floats.size == max_floats { nothing_fits_after_the_last(@units()) }
   floats
 }
 

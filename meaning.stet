@@ -81,3 +81,19 @@ pub spec fn rounds_to(units: Int, direction: Round, x: F64) -> Bool {
     and reaches(units, direction, size_bits(x))
     and not reaches(units, direction, size_bits(x) + 1)
 }
+
+// What a list of finite floats is worth, in units.
+pub spec fn units_of_sum(terms: [F64]) -> Int { terms.sum(x => units_of(x)) }
+
+// Whether a number of units has digits below 2^-1074.
+pub spec fn underflows(units: Int) -> Bool { max(units, -units) % power(2, 1074) != 0 }
+
+// Whether the nearest float to a number of units is zero.
+pub spec fn is_negligible(units: Int) -> Bool { 2 * max(units, -units) <= power(2, 1074) }
+
+// Whether each float is the nearest to what those before it leave of a number, and isn't zero.
+pub spec fn are_leading_floats(floats: [F64], units: Int) -> Bool {
+  every i, x in floats {
+    size_bits(x) != 0 and rounds_to(units - units_of_sum(floats[..i]), :half_even, x)
+  }
+}

@@ -8,3 +8,68 @@ proof fn product_of_parts(left: floats.Parts, right: floats.Parts) {
 
   big.exponents_add(2, left.scale, right.scale)
 }
+
+// Whether a number is small enough to be what's left of a total after `taken` of its floats. The
+// floats end at 2^1024, which is 2^3172 units, and each one takes 53 places.
+spec fn fits_after(taken: Int, units: Int) -> Bool {
+  max(units, -units) <= power(2, max(3172 - 53 * taken, 1073))
+}
+
+proof fn nothing_fits_after_the_last(units: Int) {
+  require fits_after(max_floats, units)
+
+  claim is_negligible(units)
+
+  big.exponents_add(2, 1, 1073)
+}
+
+proof fn the_rest_never_overflows(taken: Int, units: Int) {
+  require taken > 0, fits_after(taken, units)
+
+  claim not overflows(units, :half_even)
+
+  big.power_of_two_is_monotonic(max(3172 - 53 * taken, 1073), 3171)
+  rounding.where_floats_end(units)
+}
+
+proof fn the_rest_shrinks(taken: Int, units: Int, nearest: F64) {
+  require taken >= 0, taken == 0 or fits_after(taken, units)
+  require rounds_to(units, :half_even, nearest), not overflows(units, :half_even)
+
+  claim fits_after(taken + 1, units - meaning.units_of(nearest))
+  claim (nearest == 0.0) == is_negligible(units)
+  claim taken < max_floats or is_negligible(units)
+
+  place = max(3172 - 53 * taken, 1073)
+  scale = max(place - 1127, 0)
+  rounding.where_floats_end(units)
+  big.power_of_two_is_monotonic(place, scale + 1127)
+  rounding.error_is_half_a_place(units, nearest, scale)
+  big.exponents_add(2, 1, scale + 1073)
+  big.power_of_two_is_monotonic(scale + 1073, max(3172 - 53 * (taken + 1), 1073))
+  rounding.reaches_only_up_to(units, :half_even, meaning.size_bits(nearest), 1)
+}
+
+proof fn one_more_leading_float(floats: [F64], whole: Int, next: F64) {
+  require are_leading_floats(floats, whole)
+  require rounds_to(whole - units_of_sum(floats), :half_even, next)
+
+  claim if next != 0.0 { are_leading_floats(floats + [next], whole) }
+}
+
+// Floats are whole numbers of steps, so taking them away leaves the digits below a step alone.
+proof fn only_underflow_is_left(whole: Int, floats: [F64]) {
+  require is_negligible(whole - units_of_sum(floats))
+
+  claim underflows(whole) == (whole != units_of_sum(floats))
+
+  step = power(2, 1074)
+  sum_scaled(floats, step, x => steps_of(x), x => meaning.units_of(x))
+  near_a_multiple(whole, floats.sum(x => steps_of(x)), step)
+}
+
+proof fn near_a_multiple(number: Int, count: Int, step: Int) {
+  require -step < number - count * step < step
+
+  claim (max(number, -number) % step == 0) == (number == count * step)
+}

@@ -91,3 +91,45 @@ pub proof fn reaches_only_up_to(units: Int, direction: Round, bits: Int, other: 
     next_float_is_larger(bits)
   }
 }
+
+pub proof fn where_floats_end(units: Int) {
+  claim if max(units, -units) <= power(2, 3171) { not overflows(units, :half_even) }
+  claim if max(units, -units) > power(2, 3172) { overflows(units, :half_even) }
+
+  worth_of_fields(2045, 1 << 52)
+  worth_of_fields(2045, 1 << 53)
+  big.exponents_add(2, 52, 3119)
+  big.exponents_add(2, 53, 3119)
+  floats_are_in_order(2046 << 52, meaning.infinity_bits - 1)
+  next_float_is_larger(meaning.infinity_bits - 1)
+}
+
+proof fn gap_is_at_most_a_place(bits: Int, scale: Int) {
+  require scale >= 0, 0 <= bits < scale * (1 << 52) + (1 << 53)
+
+  claim units_of_bits(bits + 1) - units_of_bits(bits) <= power(2, scale + 1074)
+
+  own_scale = max(bits / (1 << 52) - 1, 0)
+  significand = bits - own_scale * (1 << 52)
+  worth_of_fields(own_scale, significand)
+  worth_of_fields(own_scale, significand + 1)
+  big.power_of_two_is_monotonic(own_scale + 1074, scale + 1074)
+}
+
+// Floats of this scale reach 2^(scale + 1127) units, in steps of 2^(scale + 1074).
+pub proof fn error_is_half_a_place(units: Int, nearest: F64, scale: Int) {
+  require scale >= 0, max(units, -units) <= power(2, scale + 1127)
+  require rounds_to(units, :half_even, nearest)
+
+  spec error = units - meaning.units_of(nearest)
+  claim 2 * max(error, -error) <= power(2, scale + 1074)
+
+  (bits, top) = (meaning.size_bits(nearest), scale * (1 << 52) + (1 << 53))
+  worth_of_fields(scale, 1 << 53)
+  big.exponents_add(2, 53, scale + 1074)
+  next_float_is_larger(bits)
+  if bits > 0 { next_float_is_larger(bits - 1) }
+  if bits > top { floats_are_in_order(top, bits - 1) }
+  if bits < top { gap_is_at_most_a_place(bits, scale) }
+  if bits > 0 { gap_is_at_most_a_place(bits - 1, scale) }
+}
