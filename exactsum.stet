@@ -15,6 +15,7 @@ import ./meaning {
   underflows, units_of_sum,
 }
 import ./narrow
+import ./proofs/lists
 import ./rounding
 
 pub type Overflow = rounding.Overflow
@@ -107,7 +108,7 @@ pub fn Total.add_product(edit self, a: F64, b: F64) {
   if parts_of(a) is some(left) and parts_of(b) is some(right) {
     product = i128(left.significand) * right.significand
     position = left.scale + right.scale
-    proof product_of_parts(left, right)
+    proof lists.product_of_parts(left, right)
     proof accumulator.next_piece(position)
     @finite_part.add(Int(product & ((1 << piece_bits) - 1)), position)
     @finite_part.add(Int(product >> piece_bits), position + piece_bits)

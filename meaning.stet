@@ -85,6 +85,21 @@ pub spec fn rounds_to(units: Int, direction: Round, x: F64) -> Bool {
 // What a list of finite floats is worth, in units.
 pub spec fn units_of_sum(terms: [F64]) -> Int { terms.sum(x => units_of(x)) }
 
+pub spec fn kind_of_terms(terms: [F64]) -> Kind { kind_of_sum(terms.map(x => kind_of(x))) }
+
+// What a dot product of finite floats is worth, in units.
+pub spec fn units_of_dot(left: [F64], right: [F64]) -> Int {
+  last = min(left.size, right.size) - 1
+  if last < 0 { return 0 }
+  units_of_dot(left[..last], right[..last]) + steps_of(left[last]) * steps_of(right[last])
+}
+
+pub spec fn kind_of_dot(left: [F64], right: [F64]) -> Kind {
+  last = min(left.size, right.size) - 1
+  if last < 0 { return :finite }
+  kind_of_sum([kind_of_dot(left[..last], right[..last]), kind_of_product(left[last], right[last])])
+}
+
 // Whether a number of units has digits below 2^-1074.
 pub spec fn underflows(units: Int) -> Bool { max(units, -units) % power(2, 1074) != 0 }
 

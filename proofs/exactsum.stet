@@ -1,13 +1,6 @@
-// Lemmas about the terms that go into a total.
+// Lemmas about what's left of a total as its floats are taken away.
 
 part of exactsum
-
-proof fn product_of_parts(left: floats.Parts, right: floats.Parts) {
-  claim left.significand * right.significand * power(2, left.scale + right.scale)
-    == (left.significand * power(2, left.scale)) * (right.significand * power(2, right.scale))
-
-  big.exponents_add(2, left.scale, right.scale)
-}
 
 // Whether a number is small enough to be what's left of a total after `taken` of its floats. The
 // floats end at 2^1024, which is 2^3172 units, and each one takes 53 places.
