@@ -1,114 +1,183 @@
 // Adds blocks of floats that are of similar size, as most real data is, with vector instructions.
 //
-// Adding a large constant to a float rounds it to a multiple of the constant's last place, and the
-// sum's bits count that multiple. Doing so again with what was rounded off splits each term into
-// two whole numbers on grids that the block shares. The split is exact for terms within 2^50 of the
-// largest. A block is refused if any digit is left over, so a miss only costs time.
+// A block's terms share a base, which is the lowest scale that any of them may have. Each term's
+// significand is lifted to its place above the base and cut into pieces, and the pieces are summed
+// in plain Ints. A block is refused if a term is out of reach of the base, so a miss only costs
+// time.
+//
+// This uses only integer arithmetic, since the prover can't show that a float operation is exact.
 
-import ./accumulator { Accumulator }
-import ./floats { Scale, fraction_bits, max_scale, smallest_float_position }
+import ./accumulator { Accumulator, piece_bits }
+import ./floats { fraction_bits, max_scale, smallest_float_position }
 
-// A term is at most 2^51 steps of a grid, so an Int has room for a block's sum.
+// A piece is at most 2^53, so an Int has room for a block's sum.
 const block_size = 512
 
-// At or above this, the rounding error of a product has no digits below the smallest float.
-const min_exact_product = F64(1).ldexp(-968)
+// How far above the base a term may be, so that lifting it only takes one more piece.
+const reach = piece_bits
 
-// A number of steps, each of 2^(scale - 1074).
-data Steps { count: Int, scale: Scale }
+// How many of those places are left above a block's largest term, so that the next block can
+// usually keep the base.
+const headroom = 2
+
+type Base = Int where 0 <= it <= max_scale - reach
+type ProductBase = Int where 0 <= it <= 2 * max_scale - reach
+
+const piece_mask: u64 = (1 << piece_bits) - 1
+const exponent_mask: u64 = 0x7ff << fraction_bits
+
+// A term or a block's sum, which is high * 2^106 + middle * 2^53 + low steps of the base. Only
+// products need `high`. If the top bit of `miss` is set, the pieces mean nothing.
+data Pieces { high: Int = 0, middle: Int = 0, low: Int = 0, miss: u64 = 0 }
+
+inline fn Pieces.is_exact(self) -> Bool { @miss < 1 << 63 }
+
+inline fn Pieces.plus(self, other: Pieces) -> Pieces {
+  Pieces {
+    high: @high +% other.high,
+    middle: @middle +% other.middle,
+    low: @low +% other.low,
+    miss: @miss | other.miss,
+  }
+}
 
 // Adds whole blocks until one is refused, and returns how many terms that was.
 pub fn add_leading(edit accumulator: Accumulator, terms: [F64]) -> Int {
+  var base: Base = 0
   for start in 0..terms.size by block_size {
-    sum = block_sum(terms[start..min(start + block_size, terms.size)]) else return start
-    add_steps(edit accumulator, sum)
+    block = terms[start..min(start + block_size, terms.size)]
+    if start > 0 and add_block(edit accumulator, block, base) { continue }
+    base = base_for(block)
+    if not add_block(edit accumulator, block, base) { return start }
   }
 
   terms.size
 }
 
-// The same for products, each of which is first split into two floats.
+// The same for products.
 pub fn add_leading_products(edit accumulator: Accumulator, left: [F64], right: [F64]) -> Int {
   require left.size == right.size
 
-  var products = [0.0; block_size], errors = [0.0; block_size]
+  var base: ProductBase = 0
   for start in 0..left.size by block_size {
-    size = min(block_size, left.size - start)
-    is_exact = multiply(
-      left[start..start + size],
-      right[start..start + size],
-      edit products[..size],
-      edit errors[..size],
-    )
-    if not is_exact { return start }
-    product_sum = block_sum(products[..size]) else return start
-    error_sum = block_sum(errors[..size]) else return start
-    add_steps(edit accumulator, product_sum)
-    add_steps(edit accumulator, error_sum)
+    end = min(start + block_size, left.size)
+    (a, b) = (left[start..end], right[start..end])
+    if start > 0 and add_product_block(edit accumulator, a, b, base) { continue }
+    base = base_for_products(a, b)
+    if not add_product_block(edit accumulator, a, b, base) { return start }
   }
 
   left.size
 }
 
-// Writes each rounded product and its error. Returns false if one was too small for that to be
-// exact.
-simd fn multiply(left: [F64], right: [F64], edit products: [F64], edit errors: [F64]) -> Bool {
-  require right.size == left.size, products.size == left.size, errors.size == left.size
-
-  var too_small: u64 = 0
-  for at in 0..left.size {
-    product = left[at] * right[at]
-    products[at] = product
-    errors[at] = left[at].mul_add(right[at], -product)
-    too_small |= u64((product.abs() < min_exact_product) & (left[at] != 0.0) & (right[at] != 0.0))
-  }
-
-  too_small == 0
+// A base is only a guess, and a bad one just has its block refused.
+simd fn base_for(terms: [F64]) -> Base {
+  var largest: u32 = 0
+  for term in terms { largest = max(largest, exponent_of(term)) }
+  (Int(largest) - 1 + headroom - reach).clamp(0, max_scale - reach)
 }
 
-// Returns none if the terms' digits don't all lie on two grids, or if any term isn't finite.
-simd fn block_sum(terms: [F64]) -> [Steps; 2]? {
+simd fn base_for_products(left: [F64], right: [F64]) -> ProductBase {
+  require left.size == right.size
+
+  var largest: u32 = 0
+  for at in 0..left.size { largest = max(largest, exponent_of(left[at] * right[at])) }
+
+  // Two scales add up to their product's exponent field plus this, or to one less.
+  offset = 1021
+  (Int(largest) + offset + headroom - reach).clamp(0, 2 * max_scale - reach)
+}
+
+inline fn exponent_of(x: F64) -> u32 { u32((x.bits() >> fraction_bits) & 0x7ff) }
+
+// Returns false, and adds nothing, if any term is out of reach or isn't finite.
+simd fn add_block(edit accumulator: Accumulator, terms: [F64], base: Base) -> Bool {
   require terms.size <= block_size
 
-  var largest = 0
-  for term in terms {
-    largest = max(largest, Int((term.bits() >> fraction_bits) & 0x7ff))
-  }
-
-  // This keeps each term within a third of the constant, so that their sum has the same last place.
-  coarse = max(largest, 1) + 1
-  if coarse >= max_scale { return none }
-  fine = max(coarse - fraction_bits, 0)
-  (coarse_constant, fine_constant) = (grid_constant(coarse), grid_constant(fine))
-
-  // The sums of bits wrap, and subtracting the constants' bits undoes that.
-  var coarse_bits: u64 = 0, fine_bits: u64 = 0, left_over: u64 = 0
-  for term in terms {
-    on_coarse = term + coarse_constant
-    rest = term - (on_coarse - coarse_constant)
-    on_fine = rest + fine_constant
-    coarse_bits +%= on_coarse.bits()
-    fine_bits +%= on_fine.bits()
-    left_over |= u64(rest != on_fine - fine_constant)
-  }
-
-  if left_over != 0 { return none }
-  [
-    Steps {
-      count: Int.wrap(coarse_bits -% coarse_constant.bits() *% u64(terms.size)),
-      scale: coarse,
-    },
-    Steps { count: Int.wrap(fine_bits -% fine_constant.bits() *% u64(terms.size)), scale: fine },
-  ]
+  var sum = Pieces {}
+  for term in terms { sum = sum.plus(pieces_of(term, base)) }
+  if not sum.is_exact() { return false }
+  accumulator.add_wide((i128(sum.middle) << piece_bits) + sum.low, base + smallest_float_position)
+  true
 }
 
-// Returns the float in the middle of those whose last place is 2^(scale - 1074).
-inline fn grid_constant(scale: Scale) -> F64 {
-  F64.from_bits((u64(scale + 1) << fraction_bits) | (1 << (fraction_bits - 1)))
+simd fn add_product_block(
+  edit accumulator: Accumulator,
+  left: [F64],
+  right: [F64],
+  base: ProductBase,
+) -> Bool {
+  require left.size == right.size <= block_size
+
+  var sum = Pieces {}
+  for at in 0..left.size { sum = sum.plus(pieces_of_product(left[at], right[at], base)) }
+  if not sum.is_exact() { return false }
+  accumulator.add_wide(sum.low, base)
+  accumulator.add_wide((i128(sum.high) << piece_bits) + sum.middle, base + piece_bits)
+  true
 }
 
-fn add_steps(edit accumulator: Accumulator, sum: [Steps; 2]) {
-  for steps in sum {
-    accumulator.add_wide(steps.count, steps.scale + smallest_float_position)
+// The rest runs in vector lanes, so it has no branches, and uses masks of all ones or all zeros.
+// Flipping a number's bits and adding one negates it.
+
+// An infinity or a NaN is out of reach of every base, and a zero is never missed.
+inline fn pieces_of(term: F64, base: Base) -> Pieces {
+  bits = term.bits()
+  size = significand_of(bits)
+  lift = ((bits & exponent_mask) >> fraction_bits) -% subnormal_mask(bits) -% u64(base + 1)
+  minus = sign_mask(bits)
+  Pieces {
+    middle: Int.wrap(carried_up(size, lift) ^ minus),
+    low: Int.wrap(((shifted_up(size, lift) ^ minus) & piece_mask) -% minus),
+    miss: out_of_reach(size, lift),
   }
+}
+
+inline fn pieces_of_product(left: F64, right: F64, base: ProductBase) -> Pieces {
+  (a, b) = (left.bits(), right.bits())
+  exponents = ((a & exponent_mask) +% (b & exponent_mask)) >> fraction_bits
+  lift = exponents -% subnormal_mask(a) -% subnormal_mask(b) -% u64(base + 2)
+  not_finite = next_exponent(a) | next_exponent(b)
+  minus = sign_mask(a ^ b)
+  (upper, lower) = multiply(significand_of(a), significand_of(b))
+  Pieces {
+    high: Int.wrap(carried_up(upper, lift) ^ minus),
+    middle: Int.wrap(((shifted_up(upper, lift) | carried_up(lower, lift)) ^ minus) & piece_mask),
+    low: Int.wrap(((shifted_up(lower, lift) ^ minus) & piece_mask) -% minus),
+    miss: out_of_reach(upper | lower, lift) | not_finite,
+  }
+}
+
+// Returns a product as two pieces. Vectors can only multiply 32 bits by 32.
+inline fn multiply(a: u64, b: u64) -> (u64, u64) {
+  (a_low, a_high, b_low, b_high) = (a & 0xffff_ffff, a >> 32, b & 0xffff_ffff, b >> 32)
+  low = a_low * b_low
+  middle = a_low * b_high +% a_high * b_low +% (low >> 32)
+  (((a_high * b_high) <<% 11) +% (middle >> 21), ((middle <<% 43) >> 11) | (low & 0xffff_ffff))
+}
+
+inline fn significand_of(bits: u64) -> u64 {
+  (bits & ((1 << fraction_bits) - 1)) | (~subnormal_mask(bits) & (1 << fraction_bits))
+}
+
+inline fn subnormal_mask(bits: u64) -> u64 {
+  if bits & exponent_mask == 0 { u64.max_value() } else { 0 }
+}
+
+inline fn sign_mask(bits: u64) -> u64 { u64.wrap(Int.wrap(bits) >> 63) }
+
+// This carries into the top bit for an infinity or a NaN.
+inline fn next_exponent(bits: u64) -> u64 { (bits & exponent_mask) +% (1 << fraction_bits) }
+
+// Sets the top bit if there are digits to lift, and the lift is negative or beyond the reach.
+inline fn out_of_reach(digits: u64, lift: u64) -> u64 { (lift | (reach -% lift)) & (0 -% digits) }
+
+inline fn shifted_up(piece: u64, lift: u64) -> u64 {
+  if lift < 64 { piece <<% lift } else { 0 }
+}
+
+// The digits that a lift moves into the next piece.
+inline fn carried_up(piece: u64, lift: u64) -> u64 {
+  drop = piece_bits -% lift
+  if drop < 64 { piece >> drop } else { 0 }
 }

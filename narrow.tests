@@ -1,4 +1,5 @@
 import big { Integer }
+import random
 import ./model { units_of, units_of_product }
 
 // Places a term's leading digit `drop` places below that of a float with the exponent field `top`.
@@ -36,7 +37,7 @@ test "terms of similar size are taken, and none is added wrongly" (
   top: Exponent,
 ) {
   count = checked_count(terms.map(term => term.float(top, 50)))
-  expect count == terms.size or top > 2043
+  expect count == terms.size
   _ = checked_count(terms.map(term => term.float(top, 60)))
 }
 
@@ -49,13 +50,11 @@ test "no product is added wrongly" (
   _ = checked_product_count(left, pairs.map(pair => pair.1.float(right_top, 30)))
 }
 
-test "full blocks of the largest terms and remainders are exact at every kind of exponent" {
+test "full blocks of the largest terms are exact at every kind of exponent" {
   top = each(0, 1, 2, 51, 52, 53, 1023, 2042, 2043, 2044, 2046)
-
-  // The last two bits are what the coarse grid rounds off.
   term = Term { is_negative: each(false, true), drop: 0, fraction: (1 << 52) - each(1, 2, 6) }
   terms = List.filled(block_size + 1, term.float(top, 0))
-  expect checked_count(terms) == if top <= 2043 { terms.size } else { 0 }
+  expect checked_count(terms) == terms.size
 }
 
 test "it stops at the first block with a term that doesn't fit" {
@@ -65,11 +64,31 @@ test "it stops at the first block with a term that doesn't fit" {
   expect checked_product_count(terms, List.filled(terms.size, 0.3)) == block_size
 }
 
+test "ordinary products are taken, as the terms' size drifts or jumps" (seed: Int) {
+  var rng = random.new(seed)
+  exponents = [0, 1, 3, -200, 300]
+  terms = List.filled_by(
+    exponents.size * block_size - 3,
+    i => (1.0 + rng.float()).ldexp(exponents[i / block_size] - rng.below(25))
+      * if rng.below(9) == 0 { 0.0 } else { -1.0 },
+  )
+  expect checked_count(terms) == terms.size
+  expect checked_product_count(terms, terms.map(term => term.abs())) == terms.size
+}
+
+test "a later block is exact at and beyond both ends of the reach of the base" {
+  largest = 2.0 - F64.epsilon()
+  term = each(largest, -largest).ldexp(each(-53, -52, -51, -50, -49, 1, 2, 3, 4))
+  terms = List.filled(block_size, largest) + List.filled(block_size, term)
+  expect checked_count(terms) == terms.size
+  expect checked_product_count(terms, List.filled(terms.size, largest)) == terms.size
+}
+
 test "products are exact or refused as they near underflow" {
   odd = 1.0 + F64.epsilon()
-  exponent = each(-1100, -1074, -1022, -972, -971, -970, -969, -968, -967)
+  exponent = each(-1100, -1075, -1074, -1022, -972, -971, -970, -969, -968, -967)
   count = checked_product_count([odd.ldexp(-500), 0.0], [odd.ldexp(exponent + 500), 5.0])
-  expect count == if exponent >= -968 { 2 } else { 0 }
+  expect count == if exponent >= -1074 { 2 } else { 0 }
 }
 
 test "a product that overflows, or is zero times infinity, is refused" {
