@@ -7,8 +7,15 @@
 //
 // This uses only integer arithmetic, since the prover can't show that a float operation is exact.
 
+part proofs/narrow
+
+import big { power }
 import ./accumulator { Accumulator, piece_bits }
 import ./floats { fraction_bits, max_scale, smallest_float_position }
+import ./meaning {
+  kind_of, kind_of_dot, kind_of_product, kind_of_terms, steps_of, units_of_dot, units_of_sum,
+}
+import ./proofs/lists
 
 // A piece is at most 2^53, so an Int has room for a block's sum.
 const block_size = 512
@@ -33,6 +40,8 @@ data Pieces { high: Int = 0, middle: Int = 0, low: Int = 0, miss: u64 = 0 }
 inline fn Pieces.is_exact(self) -> Bool { @miss < 1 << 63 }
 
 inline fn Pieces.plus(self, other: Pieces) -> Pieces {
+  claim result.is_exact() == (@is_exact() and other.is_exact())
+
   Pieces {
     high: @high +% other.high,
     middle: @middle +% other.middle,
@@ -43,9 +52,19 @@ inline fn Pieces.plus(self, other: Pieces) -> Pieces {
 
 // Adds whole blocks until one is refused, and returns how many terms that was.
 pub fn add_leading(edit accumulator: Accumulator, terms: [F64]) -> Int {
+  spec before = (old accumulator).value()
+  claim never panics
+  claim 0 <= result <= terms.size and kind_of_terms(terms[..result]) == :finite
+  claim accumulator.value() == before + units_of_sum(terms[..result])
+
   var base: Base = 0
   for start in 0..terms.size by block_size {
-    block = terms[start..min(start + block_size, terms.size)]
+    invariant kind_of_terms(terms[..start]) == :finite
+    invariant accumulator.value() == before + units_of_sum(terms[..start])
+
+    end = min(start + block_size, terms.size)
+    block = terms[start..end]
+    proof lists.next_terms(terms, start, end)
     if start > 0 and add_block(edit accumulator, block, base) { continue }
     base = base_for(block)
     if not add_block(edit accumulator, block, base) { return start }
@@ -58,9 +77,18 @@ pub fn add_leading(edit accumulator: Accumulator, terms: [F64]) -> Int {
 pub fn add_leading_products(edit accumulator: Accumulator, left: [F64], right: [F64]) -> Int {
   require left.size == right.size
 
+  spec before = (old accumulator).value()
+  claim never panics
+  claim 0 <= result <= left.size and kind_of_dot(left[..result], right[..result]) == :finite
+  claim accumulator.value() == before + units_of_dot(left[..result], right[..result])
+
   var base: ProductBase = 0
   for start in 0..left.size by block_size {
+    invariant kind_of_dot(left[..start], right[..start]) == :finite
+    invariant accumulator.value() == before + units_of_dot(left[..start], right[..start])
+
     end = min(start + block_size, left.size)
+    proof lists.next_pairs(left, right, start, end)
     (a, b) = (left[start..end], right[start..end])
     if start > 0 and add_product_block(edit accumulator, a, b, base) { continue }
     base = base_for_products(a, b)
@@ -94,8 +122,24 @@ inline fn exponent_of(x: F64) -> u32 { u32((x.bits() >> fraction_bits) & 0x7ff) 
 simd fn add_block(edit accumulator: Accumulator, terms: [F64], base: Base) -> Bool {
   require terms.size <= block_size
 
+  spec before = (old accumulator).value()
+  claim if result { kind_of_terms(terms) == :finite }
+  claim accumulator.value() == before + if result { units_of_sum(terms) } else { 0 }
+
+  spec step = power(2, base + smallest_float_position)
   var sum = Pieces {}
-  for term in terms { sum = sum.plus(pieces_of(term, base)) }
+  for at, term in terms {
+    invariant sum.is_within(at) and sum.high == 0
+    invariant if sum.is_exact() {
+      kind_of_terms(terms[..at]) == :finite and sum.value() * step == units_of_sum(terms[..at])
+    }
+
+    pieces = pieces_of(term, base)
+    proof lists.next_term(terms, at)
+    proof pieces_add_up(sum, pieces, at, step)
+    sum = sum.plus(pieces)
+  }
+
   if not sum.is_exact() { return false }
   accumulator.add_wide((i128(sum.middle) << piece_bits) + sum.low, base + smallest_float_position)
   true
@@ -109,9 +153,27 @@ simd fn add_product_block(
 ) -> Bool {
   require left.size == right.size <= block_size
 
+  spec before = (old accumulator).value()
+  claim if result { kind_of_dot(left, right) == :finite }
+  claim accumulator.value() == before + if result { units_of_dot(left, right) } else { 0 }
+
+  spec step = power(2, base)
   var sum = Pieces {}
-  for at in 0..left.size { sum = sum.plus(pieces_of_product(left[at], right[at], base)) }
+  for at in 0..left.size {
+    invariant sum.is_within(at)
+    invariant if sum.is_exact() {
+      kind_of_dot(left[..at], right[..at]) == :finite
+        and sum.value() * step == units_of_dot(left[..at], right[..at])
+    }
+
+    pieces = pieces_of_product(left[at], right[at], base)
+    proof lists.next_pair(left, right, at)
+    proof pieces_add_up(sum, pieces, at, step)
+    sum = sum.plus(pieces)
+  }
+
   if not sum.is_exact() { return false }
+  proof big.exponents_add(2, base, piece_bits)
   accumulator.add_wide(sum.low, base)
   accumulator.add_wide((i128(sum.high) << piece_bits) + sum.middle, base + piece_bits)
   true
@@ -122,41 +184,102 @@ simd fn add_product_block(
 
 // An infinity or a NaN is out of reach of every base, and a zero is never missed.
 inline fn pieces_of(term: F64, base: Base) -> Pieces {
-  bits = term.bits()
-  size = significand_of(bits)
-  lift = ((bits & exponent_mask) >> fraction_bits) -% subnormal_mask(bits) -% u64(base + 1)
-  minus = sign_mask(bits)
-  Pieces {
-    middle: Int.wrap(carried_up(size, lift) ^ minus),
-    low: Int.wrap(((shifted_up(size, lift) ^ minus) & piece_mask) -% minus),
-    miss: out_of_reach(size, lift),
+  claim result.is_within(1) and result.high == 0
+  claim if result.is_exact() {
+    kind_of(term) == :finite
+      and result.value() * power(2, base + smallest_float_position) == meaning.units_of(term)
   }
+
+  bits = term.bits()
+  lift = ((bits & exponent_mask) >> fraction_bits) -% subnormal_mask(bits) -% u64(base + 1)
+  prove Int.wrap(lift) == scale_of(bits) - base
+  pieces = lifted(significand_of(bits), lift, sign_mask(bits))
+  proof if pieces.is_exact() { term_is_in_place(term, base, pieces.value()) }
+  pieces
 }
 
 inline fn pieces_of_product(left: F64, right: F64, base: ProductBase) -> Pieces {
+  claim result.is_within(1)
+  claim if result.is_exact() {
+    kind_of_product(left, right) == :finite
+      and result.value() * power(2, base) == steps_of(left) * steps_of(right)
+  }
+
   (a, b) = (left.bits(), right.bits())
   exponents = ((a & exponent_mask) +% (b & exponent_mask)) >> fraction_bits
   lift = exponents -% subnormal_mask(a) -% subnormal_mask(b) -% u64(base + 2)
+  prove Int.wrap(lift) == scale_of(a) + scale_of(b) - base
   not_finite = next_exponent(a) | next_exponent(b)
-  minus = sign_mask(a ^ b)
   (upper, lower) = multiply(significand_of(a), significand_of(b))
+  prove (upper << piece_bits) + lower == size_of(a) * size_of(b)
+  minus = sign_mask(a ^ b)
+  prove (minus != 0) == (meaning.has_minus(left) != meaning.has_minus(right))
+  pieces = lifted_pair(upper, lower, lift, minus)
+  proof if pieces.is_exact() { product_is_in_place(left, right, base, pieces.value()) }
+  Pieces { ..pieces, miss: pieces.miss | not_finite }
+}
+
+// Returns piece * 2^lift, negated if `minus` is all ones.
+inline fn lifted(piece: u64, lift: u64, minus: u64) -> Pieces {
+  proved require piece <= piece_mask and (minus == 0 or minus == u64.max_value())
+
+  claim result.is_within(1) and result.high == 0
+  claim if result.is_exact() { is_lifted(result.value(), piece, Int.wrap(lift), minus != 0) }
+
+  (carried, shifted) = (carried_up(piece, lift), shifted_up(piece, lift))
+  proof lifting_is_exact(piece, lift)
+  proof flips(carried, minus)
+  proof flips(shifted, minus)
   Pieces {
-    high: Int.wrap(carried_up(upper, lift) ^ minus),
-    middle: Int.wrap(((shifted_up(upper, lift) | carried_up(lower, lift)) ^ minus) & piece_mask),
-    low: Int.wrap(((shifted_up(lower, lift) ^ minus) & piece_mask) -% minus),
-    miss: out_of_reach(upper | lower, lift) | not_finite,
+    middle: Int.wrap(carried ^ minus),
+    low: Int.wrap(((shifted ^ minus) & piece_mask) -% minus),
+    miss: out_of_reach(piece, lift),
+  }
+}
+
+// The same for the number upper * 2^53 + lower.
+inline fn lifted_pair(upper: u64, lower: u64, lift: u64, minus: u64) -> Pieces {
+  proved require max(upper, lower) <= piece_mask and (minus == 0 or minus == u64.max_value())
+
+  claim result.is_within(1)
+  claim if result.is_exact() {
+    is_lifted(result.value(), (upper << piece_bits) + lower, Int.wrap(lift), minus != 0)
+  }
+
+  high = carried_up(upper, lift)
+  middle = shifted_up(upper, lift) | carried_up(lower, lift)
+  low = shifted_up(lower, lift)
+  proof lifting_a_pair_is_exact(upper, lower, lift)
+  proof flips(high, minus)
+  proof flips(middle, minus)
+  proof flips(low, minus)
+  Pieces {
+    high: Int.wrap(high ^ minus),
+    middle: Int.wrap((middle ^ minus) & piece_mask),
+    low: Int.wrap(((low ^ minus) & piece_mask) -% minus),
+    miss: out_of_reach(upper | lower, lift),
   }
 }
 
 // Returns a product as two pieces. Vectors can only multiply 32 bits by 32.
 inline fn multiply(a: u64, b: u64) -> (u64, u64) {
+  proved require max(a, b) <= piece_mask
+
+  claim max(result.0, result.1) <= piece_mask and (result.0 << piece_bits) + result.1 == a * b
+
   (a_low, a_high, b_low, b_high) = (a & 0xffff_ffff, a >> 32, b & 0xffff_ffff, b >> 32)
+  proof halves_multiply(a, b, a_low, a_high, b_low, b_high)
   low = a_low * b_low
   middle = a_low * b_high +% a_high * b_low +% (low >> 32)
-  (((a_high * b_high) <<% 11) +% (middle >> 21), ((middle <<% 43) >> 11) | (low & 0xffff_ffff))
+  prove middle == a_low * b_high + a_high * b_low + low / (1 << 32)
+  lower = ((middle <<% 43) >> 11) | (low & 0xffff_ffff)
+  prove lower == middle % (1 << 21) * (1 << 32) + low % (1 << 32)
+  (((a_high * b_high) <<% 11) +% (middle >> 21), lower)
 }
 
 inline fn significand_of(bits: u64) -> u64 {
+  claim result == size_of(bits)
+
   (bits & ((1 << fraction_bits) - 1)) | (~subnormal_mask(bits) & (1 << fraction_bits))
 }
 
@@ -170,7 +293,11 @@ inline fn sign_mask(bits: u64) -> u64 { u64.wrap(Int.wrap(bits) >> 63) }
 inline fn next_exponent(bits: u64) -> u64 { (bits & exponent_mask) +% (1 << fraction_bits) }
 
 // Sets the top bit if there are digits to lift, and the lift is negative or beyond the reach.
-inline fn out_of_reach(digits: u64, lift: u64) -> u64 { (lift | (reach -% lift)) & (0 -% digits) }
+inline fn out_of_reach(digits: u64, lift: u64) -> u64 {
+  claim if digits <= piece_mask { (result < 1 << 63) == (digits == 0 or lift <= reach) }
+
+  (lift | (reach -% lift)) & (0 -% digits)
+}
 
 inline fn shifted_up(piece: u64, lift: u64) -> u64 {
   if lift < 64 { piece <<% lift } else { 0 }

@@ -14,6 +14,21 @@ pub proof fn next_term(terms: [F64], at: Int) {
   claim kind_of_terms(terms[..at + 1]) == kind_of_terms(terms[..at]).plus(kind_of(terms[at]))
 }
 
+pub proof fn next_terms(terms: [F64], start: Int, end: Int) {
+  require 0 <= start <= end <= terms.size
+  decreases end
+
+  claim units_of_sum(terms[..end]) == units_of_sum(terms[..start]) + units_of_sum(terms[start..end])
+  claim kind_of_terms(terms[..end])
+    == kind_of_terms(terms[..start]).plus(kind_of_terms(terms[start..end]))
+
+  if start < end {
+    next_terms(terms, start, end - 1)
+    next_term(terms, end - 1)
+    next_term(terms[start..end], end - 1 - start)
+  }
+}
+
 pub proof fn next_pair(left: [F64], right: [F64], at: Int) {
   require 0 <= at < left.size, right.size == left.size
 
