@@ -11,8 +11,8 @@ import ./bins
 import ./floats { Kind, parts_of, smallest_float_position }
 import ./hexadecimal
 import ./meaning {
-  are_leading_floats, is_negligible, kind_of, kind_of_product, overflows, rounds_to, steps_of,
-  underflows, units_of_sum,
+  are_leading_floats, is_negligible, kind_of, kind_of_dot, kind_of_product, kind_of_terms,
+  units_of_dot, overflows, rounds_to, steps_of, underflows, units_of_sum,
 }
 import ./narrow
 import ./proofs/lists
@@ -36,12 +36,24 @@ const min_binned_size = 4000
 
 // Returns the sum of the terms, rounded once.
 pub fn sum(terms: [F64], direction: Round = :half_even) -> F64 fails Overflow {
+  spec kind = kind_of_terms(terms)
+  claim never panics
+  claim fails == (kind == :finite and overflows(units_of_sum(terms), direction))
+  claim if succeeds { kind_of(result) == kind }
+  claim if succeeds and kind == :finite { rounds_to(units_of_sum(terms), direction, result) }
+
   Total.of(terms).round(direction)
 }
 
 // Returns the dot product of two lists of the same size, rounded once.
 pub fn dot(left: [F64], right: [F64], direction: Round = :half_even) -> F64 fails Overflow {
   require left.size == right.size
+
+  spec kind = kind_of_dot(left, right)
+  claim never panics
+  claim fails == (kind == :finite and overflows(units_of_dot(left, right), direction))
+  claim if succeeds { kind_of(result) == kind }
+  claim if succeeds and kind == :finite { rounds_to(units_of_dot(left, right), direction, result) }
 
   var total = Total.new()
   total.add_dot(left, right)
@@ -62,12 +74,18 @@ internal spec fn Total.which_kind(self) -> Kind { @kind }
 
 // Returns a total of zero.
 pub fn Total.new() -> Total {
+  claim never panics
   claim result.is_finite() and result.units() == 0
 
   Total { finite_part: Accumulator.new(), kind: :finite }
 }
 
 pub fn Total.of(terms: [F64]) -> Total {
+  claim never panics
+  claim result.kind == kind_of_terms(terms)
+  claim result.is_finite() == terms.all(x => x.is_finite())
+  claim if result.is_finite() { result.units() == units_of_sum(terms) }
+
   var total = Total.new()
   total.add_all(terms)
   total
@@ -130,9 +148,21 @@ pub fn Total.subtract_product(edit self, a: F64, b: F64) {
 
 // Adds each term. On a long list that's faster than calling `add`.
 pub fn Total.add_all(edit self, terms: [F64]) {
+  claim never panics
+  claim @is_finite() == ((old self).is_finite() and terms.all(x => x.is_finite()))
+  claim @kind == (old @kind).plus(kind_of_terms(terms))
+  claim if @is_finite() { @units() == (old self).units() + units_of_sum(terms) }
+
   done = if terms.size < min_vector_size { 0 } else { narrow.add_leading(edit @finite_part, terms) }
+  proof lists.next_terms(terms, done, terms.size)
   if terms.size - done < min_binned_size {
-    for term in terms[done..] { @add(term) }
+    for at in done..terms.size {
+      invariant @kind == (old @kind).plus(kind_of_terms(terms[..at]))
+      invariant if @is_finite() { @units() == (old self).units() + units_of_sum(terms[..at]) }
+
+      proof lists.next_term(terms, at)
+      @add(terms[at])
+    }
   } else {
     @kind = @kind.plus(bins.add_all(edit @finite_part, terms[done..]))
   }
@@ -142,14 +172,30 @@ pub fn Total.add_all(edit self, terms: [F64]) {
 pub fn Total.add_dot(edit self, left: [F64], right: [F64]) {
   require left.size == right.size
 
+  claim never panics
+  claim @is_finite()
+    == ((old self).is_finite() and left.all(x => x.is_finite()) and right.all(x => x.is_finite()))
+  claim @kind == (old @kind).plus(kind_of_dot(left, right))
+  claim if @is_finite() { @units() == (old self).units() + units_of_dot(left, right) }
+
+  proof lists.when_a_dot_is_finite(left, right)
   done = if left.size < min_vector_size {
     0
   } else {
     narrow.add_leading_products(edit @finite_part, left, right)
   }
 
+  proof lists.next_pairs(left, right, done, left.size)
   if left.size - done < min_binned_size {
-    for at in done..left.size { @add_product(left[at], right[at]) }
+    for at in done..left.size {
+      invariant @kind == (old @kind).plus(kind_of_dot(left[..at], right[..at]))
+      invariant if @is_finite() {
+        @units() == (old self).units() + units_of_dot(left[..at], right[..at])
+      }
+
+      proof lists.next_pair(left, right, at)
+      @add_product(left[at], right[at])
+    }
   } else {
     @kind = @kind.plus(bins.add_dot(edit @finite_part, left[done..], right[done..]))
   }

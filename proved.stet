@@ -3,6 +3,7 @@
 import ./exactsum { Total }
 import ./floats { Kind }
 import ./meaning { kind_of, kind_of_product, kind_of_sum, steps_of, units_of }
+import ./proofs/lists
 import ./rounding
 
 pub type Term = float(F64) | product(F64, F64)
@@ -95,6 +96,50 @@ pub proof fn infinities_compare_as_floats_do(left: Total, right: Total, a: F64, 
   claim (left.compare(right) == -1) == (a < b)
   claim (left.compare(right) == 0) == (a == b)
   claim (left.compare(right) == 1) == (a > b)
+}
+
+// However a list is grouped, and so whichever code adds it, its terms count as they do one by one.
+pub fn lists_add_as_single_terms(start: Total, terms: [F64]) -> Bool {
+  claim result
+
+  var at_once = copy start
+  at_once.add_all(terms)
+  at_once == merged(start, total_of(terms.map(x => Term.float(x))))
+}
+
+pub fn dots_add_as_single_products(start: Total, left: [F64], right: [F64]) -> Bool {
+  require left.size == right.size
+
+  claim result
+
+  var at_once = copy start, one_by_one = copy start
+  at_once.add_dot(left, right)
+  for at in 0..left.size {
+    invariant one_by_one.which_kind()
+      == start.which_kind().plus(meaning.kind_of_dot(left[..at], right[..at]))
+    invariant if one_by_one.is_finite() {
+      one_by_one.units() == start.units() + meaning.units_of_dot(left[..at], right[..at])
+    }
+
+    proof lists.next_pair(left, right, at)
+    one_by_one.add_product(left[at], right[at])
+  }
+
+  at_once == one_by_one
+}
+
+pub proof fn a_lists_order_is_ignored(terms: [F64], shuffled: [F64]) {
+  require is_permutation(terms, shuffled)
+
+  claim Total.of(terms) == Total.of(shuffled)
+}
+
+pub proof fn a_lists_grouping_is_ignored(terms: [F64], split: Size) {
+  require split <= terms.size
+
+  claim merged(Total.of(terms[..split]), Total.of(terms[split..])) == Total.of(terms)
+
+  lists.next_terms(terms, split, terms.size)
 }
 
 pub fn subtracting_restores(total: Total, x: F64, a: F64, b: F64) -> Bool {

@@ -55,6 +55,16 @@ pub proof fn next_pairs(left: [F64], right: [F64], start: Int, end: Int) {
   }
 }
 
+pub proof fn when_a_dot_is_finite(left: [F64], right: [F64]) {
+  require right.size == left.size
+
+  claim (kind_of_dot(left, right) == :finite)
+    == (left.all(x => x.is_finite()) and right.all(x => x.is_finite()))
+
+  last = left.size - 1
+  if last >= 0 { when_a_dot_is_finite(left[..last], right[..last]) }
+}
+
 pub proof fn product_of_parts(left: Parts, right: Parts) {
   claim left.significand * right.significand * power(2, left.scale + right.scale)
     == (left.significand * power(2, left.scale)) * (right.significand * power(2, right.scale))
