@@ -365,6 +365,9 @@ pub Total is Shown, FromText {
   misfit = "must be an exact total, such as -0x1f.8"
 
   fn text(self) -> Text {
+    claim @is_written_as(result)
+    claim if @is_finite() { result == hexadecimal.format(@finite_part.to_integer()) }
+
     match @kind {
       :finite => hexadecimal.format(@finite_part.to_integer())
       :infinity => "inf"
@@ -376,8 +379,22 @@ pub Total is Shown, FromText {
   fn read(text: Str) -> Total? { Total.parse(text) }
 }
 
+spec fn Total.is_written_as(self, text: [u8]) -> Bool {
+  match @kind {
+    :finite => meaning.units_of_text(text) == @units()
+    :infinity => text == "inf"
+    :negative_infinity => text == "-inf"
+    :nan => text == "nan"
+  }
+}
+
 // Reads a total's text. Returns none for anything else, and never rounds.
 pub fn Total.parse(text: Str) -> Total? {
+  claim never panics
+  claim (result is not none)
+    == (meaning.units_of_text(text) is not none or text == "inf" or text == "-inf" or text == "nan")
+  claim if result is some(total) { total.is_written_as(text) }
+
   kind: Kind = match text {
     "inf" => :infinity
     "-inf" => :negative_infinity

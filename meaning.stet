@@ -112,3 +112,29 @@ pub spec fn are_leading_floats(floats: [F64], units: Int) -> Bool {
     size_bits(x) != 0 and rounds_to(units - units_of_sum(floats[..i]), :half_even, x)
   }
 }
+
+// What a text such as "-0x1f.8" is worth, in units, or none if it isn't a finite total's.
+pub spec fn units_of_text(text: [u8]) -> Int? {
+  if text.starts_with("0x") { return units_of_numeral(text[2..]) }
+  if not text.starts_with("-0x") { return none }
+  size = units_of_numeral(text[3..]) else return none
+  -size
+}
+
+// The same for the part after "0x". A unit is 16^-537.
+pub spec fn units_of_numeral(numeral: [u8]) -> Int? {
+  (whole, after_point) = numeral.cut('.')
+  fraction = after_point else ['0']
+  if whole.size == 0 or fraction.size == 0 or fraction.size > 537 { return none }
+  if not are_digits(whole) or not are_digits(fraction) { return none }
+  number_of(whole) * power(16, 537) + number_of(fraction) * power(16, 537 - fraction.size)
+}
+
+pub spec fn are_digits(text: [u8]) -> Bool {
+  every c in text { digit_of(c) < 16 }
+}
+
+pub spec fn number_of(digits: [u8]) -> Int {
+  last = digits.last() else return 0
+  16 * number_of(digits[..digits.size - 1]) + digit_of(last)
+}

@@ -163,6 +163,20 @@ pub proof fn equal_totals_give_the_same_bits(left: Total, right: Total, directio
   claim rounded_bits(left, direction) == rounded_bits(right, direction)
 }
 
+pub fn text_reads_back(total: Total) -> Bool {
+  claim result
+
+  Total.parse("{total}") == total and Total.read(total.text()) == total
+}
+
+pub proof fn equal_totals_have_the_same_text(left: Total, right: Total) {
+  require left == right
+
+  claim left.text() == right.text()
+
+  exactsum.text_only_depends_on_value(left, right)
+}
+
 // The rest are about harm that rounding must never do, and don't rely on how it's defined.
 
 pub proof fn bounds_hold(total: Total) {

@@ -1,4 +1,4 @@
-// Lemmas about what's left of a total as its floats are taken away.
+// Lemmas about a total's floats and its text.
 
 part of exactsum
 
@@ -65,4 +65,13 @@ proof fn near_a_multiple(number: Int, count: Int, step: Int) {
   require -step < number - count * step < step
 
   claim (max(number, -number) % step == 0) == (number == count * step)
+}
+
+// Limbs depend on when carries were made, but the number that's written doesn't.
+internal proof fn text_only_depends_on_value(left: Total, right: Total) {
+  require left == right
+
+  claim left.text() == right.text()
+
+  left.finite_part.to_integer().equals_by_value(right.finite_part.to_integer())
 }

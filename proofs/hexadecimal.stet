@@ -1,0 +1,70 @@
+// Lemmas about what hexadecimal digits are worth.
+
+part of hexadecimal
+
+proof fn four_bits_to_a_digit(count: Int) {
+  require count >= 0
+
+  claim power(16, count) == power(2, 4 * count)
+
+  if count > 0 {
+    four_bits_to_a_digit(count - 1)
+    big.exponents_add(2, 4, 4 * (count - 1))
+  }
+}
+
+proof fn pairs_are_bytes(pairs: [u8], bytes: [u8]) {
+  require pairs.size == 2 * bytes.size
+  require every i, byte in bytes {
+    digit_of(pairs[2 * i]) * 16 + digit_of(pairs[2 * i + 1]) == byte
+  }
+
+  claim number_of(pairs) == big_endian(bytes)
+
+  if bytes.size > 0 {
+    pairs_are_bytes(pairs[..pairs.size - 2], bytes[..bytes.size - 1])
+  }
+}
+
+proof fn digits_split(digits: [u8], at: Int) {
+  require 0 <= at <= digits.size
+
+  claim number_of(digits)
+    == number_of(digits[..at]) * power(16, digits.size - at) + number_of(digits[at..])
+
+  if at < digits.size { digits_split(digits[..digits.size - 1], at) }
+}
+
+proof fn zeros_are_zero(digits: [u8]) {
+  require every c in digits { c == '0' }
+
+  claim number_of(digits) == 0
+}
+
+proof fn leading_zeros_add_nothing(digits: [u8], count: Int) {
+  require 0 <= count <= digits.size, every i in 0..count { digits[i] == '0' }
+
+  claim number_of(digits) == number_of(digits[count..])
+  claim are_digits(digits) == are_digits(digits[count..])
+
+  digits_split(digits, count)
+  zeros_are_zero(digits[..count])
+}
+
+proof fn point_is_placed(digits: [u8], whole: [u8], fraction: [u8]) {
+  require are_digits(digits), whole.size > 0, digits.size == whole.size + fraction_digits
+  require fraction.size <= fraction_digits, whole == digits[..whole.size]
+  require fraction == digits[whole.size..whole.size + fraction.size]
+  require every i in whole.size + fraction.size..digits.size { digits[i] == '0' }
+
+  claim if fraction.size == 0 { units_of_numeral(whole) == number_of(digits) }
+  claim if fraction.size > 0 {
+    units_of_numeral(whole + ['.'] + fraction) == number_of(digits)
+  }
+
+  digits_split(digits, whole.size)
+  digits_split(digits[whole.size..], fraction.size)
+  zeros_are_zero(digits[whole.size..][fraction.size..])
+  prove whole.find('.') is none
+  prove (whole + ['.'] + fraction).find('.') == whole.size
+}
