@@ -27,8 +27,8 @@ pub fn add_all(edit accumulator: Accumulator, terms: [F64]) -> Kind {
   claim if result == :finite { accumulator.value() == before + units_of_sum(terms) }
 
   var bins = [u64(0); bin_count], is_finite = true
-  proof empty_bins_hold_nothing(bins)
   for at, term in terms {
+    // Each term so far is in the accumulator or a bin, and an infinity or a NaN has left its mark.
     invariant every sum in bins { sum < full_bin }
     invariant (is_finite and are_finite_from(bins, 0)) == (kind_of_terms(terms[..at]) == :finite)
     invariant if is_finite {
@@ -65,7 +65,6 @@ pub fn add_all(edit accumulator: Accumulator, terms: [F64]) -> Kind {
     for at, term in terms {
       invariant kind == kind_of_terms(terms[..at])
 
-      proof lists.next_term(terms, at)
       kind = kind.plus(Kind.of(term))
     }
   }
@@ -98,10 +97,12 @@ pub fn add_dot(edit accumulator: Accumulator, left: [F64], right: [F64]) -> Kind
 
   var kind = Kind.finite
   for start in 0..left.size by products_per_batch {
-    invariant kind == kind_of_dot(left[..start], right[..start])
+    // The batches so far are in the accumulator.
     invariant if kind == :finite {
       accumulator.value() == before + units_of_dot(left[..start], right[..start])
     }
+
+    invariant kind == kind_of_dot(left[..start], right[..start])
 
     end = min(start + products_per_batch, left.size)
     proof lists.next_pairs(left, right, start, end)
@@ -120,7 +121,6 @@ fn add_batch(edit accumulator: Accumulator, left: [F64], right: [F64]) -> Kind {
   claim if result == :finite { accumulator.value() == before + units_of_dot(left, right) }
 
   var bins = [i128(0); 2 * max_scale + 1], kind = Kind.finite
-  proof empty_product_bins_hold_nothing(bins)
   for at in 0..left.size {
     invariant every sum in bins { -at * largest_product <= sum <= at * largest_product }
     invariant kind == kind_of_dot(left[..at], right[..at])

@@ -158,7 +158,6 @@ pub fn Total.add_all(edit self, terms: [F64]) {
   if terms.size - done < min_binned_size {
     for at in done..terms.size {
       invariant @kind == (old @kind).plus(kind_of_terms(terms[..at]))
-      invariant if @is_finite() { @units() == (old self).units() + units_of_sum(terms[..at]) }
 
       proof lists.next_term(terms, at)
       @add(terms[at])
@@ -189,9 +188,6 @@ pub fn Total.add_dot(edit self, left: [F64], right: [F64]) {
   if left.size - done < min_binned_size {
     for at in done..left.size {
       invariant @kind == (old @kind).plus(kind_of_dot(left[..at], right[..at]))
-      invariant if @is_finite() {
-        @units() == (old self).units() + units_of_dot(left[..at], right[..at])
-      }
 
       proof lists.next_pair(left, right, at)
       @add_product(left[at], right[at])
@@ -313,6 +309,8 @@ fn Total.remove_floats(edit self, count: Size) -> List<F64> fails Overflow {
   for taken in 0..count {
     invariant floats.size == taken <= max_floats and @kind == old @kind
     invariant units_of_sum(floats) + @units() == whole and are_leading_floats(floats, whole)
+
+    // What's left shrinks by 53 places with each float, which is why `max_floats` are enough.
     invariant if taken > 0 {
       was_finite and not overflows(whole, :half_even) and fits_after(taken, @units())
     }
@@ -320,14 +318,12 @@ fn Total.remove_floats(edit self, count: Size) -> List<F64> fails Overflow {
     proof if taken > 0 { the_rest_never_overflows(taken, @units()) }
     nearest = @round()
     proof if was_finite { the_rest_shrinks(taken, @units(), nearest) }
-    proof if was_finite { one_more_leading_float(floats, whole, nearest) }
     if nearest == 0.0 { break }
     floats.push(nearest)
     if not @is_finite() { break }
     @subtract(nearest)
   }
 
-  proof if was_finite and floats.size == max_floats { nothing_fits_after_the_last(@units()) }
   floats
 }
 

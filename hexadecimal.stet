@@ -15,9 +15,7 @@ pub fn format(units: Integer) -> Text {
   claim units_of_text(result) == units.value()
 
   numeral = format_numeral(units.magnitude)
-  text: Text = if units.negative { "-0x{numeral}" } else { "0x{numeral}" }
-  prove text[text.size - numeral.size..] == numeral
-  text
+  if units.negative { "-0x{numeral}" } else { "0x{numeral}" }
 }
 
 // Writes the part after "0x", with no zeros that it doesn't need.
@@ -70,7 +68,6 @@ fn parse_numeral(numeral: Str) -> Nat? {
   fraction = after_point else "0"
   if fraction.size > fraction_digits { return none }
   proof four_bits_to_a_digit(fraction_digits)
-  proof four_bits_to_a_digit(fraction_digits - fraction.size)
   whole_units = (try parse_digits(whole)).shl(binary_point)
   whole_units.add((try parse_digits(fraction)).shl(binary_point - 4 * fraction.size))
 }
@@ -84,11 +81,6 @@ fn parse_digits(digits: Str) -> Nat? {
   pairs = with_zeros(digits, digits.size % 2)
   var bytes = List.filled(pairs.size / 2, u8(0))
   for at in 0..bytes.size {
-    invariant bytes.size == pairs.size / 2 and are_digits(pairs.bytes[..2 * at])
-    invariant every i in 0..at {
-      digit_of(pairs[2 * i]) * 16 + digit_of(pairs[2 * i + 1]) == bytes[i]
-    }
-
     bytes[at] = u8(16 * (try pairs[2 * at].to_digit(16)) + (try pairs[2 * at + 1].to_digit(16)))
   }
 
@@ -102,7 +94,6 @@ fn with_zeros(digits: Str, count: Size) -> Text {
   claim number_of(result) == number_of(digits)
 
   padded = "0".repeat(count) + digits
-  prove padded[count..] == digits
   proof leading_zeros_add_nothing(padded, count)
   padded
 }

@@ -84,7 +84,6 @@ pub fn add_leading_products(edit accumulator: Accumulator, left: [F64], right: [
 
   var base: ProductBase = 0
   for start in 0..left.size by block_size {
-    invariant kind_of_dot(left[..start], right[..start]) == :finite
     invariant accumulator.value() == before + units_of_dot(left[..start], right[..start])
 
     end = min(start + block_size, left.size)
@@ -135,7 +134,6 @@ simd fn add_block(edit accumulator: Accumulator, terms: [F64], base: Base) -> Bo
     }
 
     pieces = pieces_of(term, base)
-    proof lists.next_term(terms, at)
     proof pieces_add_up(sum, pieces, at, step)
     sum = sum.plus(pieces)
   }
@@ -167,7 +165,6 @@ simd fn add_product_block(
     }
 
     pieces = pieces_of_product(left[at], right[at], base)
-    proof lists.next_pair(left, right, at)
     proof pieces_add_up(sum, pieces, at, step)
     sum = sum.plus(pieces)
   }
@@ -192,7 +189,7 @@ inline fn pieces_of(term: F64, base: Base) -> Pieces {
 
   bits = term.bits()
   lift = ((bits & exponent_mask) >> fraction_bits) -% subnormal_mask(bits) -% u64(base + 1)
-  prove Int.wrap(lift) == scale_of(bits) - base
+  prove Int.wrap(lift) == scale_of(bits) - base  // A term below the base wraps to a negative lift.
   pieces = lifted(significand_of(bits), lift, sign_mask(bits))
   proof if pieces.is_exact() { term_is_in_place(term, base, pieces.value()) }
   pieces
@@ -208,10 +205,8 @@ inline fn pieces_of_product(left: F64, right: F64, base: ProductBase) -> Pieces 
   (a, b) = (left.bits(), right.bits())
   exponents = ((a & exponent_mask) +% (b & exponent_mask)) >> fraction_bits
   lift = exponents -% subnormal_mask(a) -% subnormal_mask(b) -% u64(base + 2)
-  prove Int.wrap(lift) == scale_of(a) + scale_of(b) - base
   not_finite = next_exponent(a) | next_exponent(b)
   (upper, lower) = multiply(significand_of(a), significand_of(b))
-  prove (upper << piece_bits) + lower == size_of(a) * size_of(b)
   minus = sign_mask(a ^ b)
   prove (minus != 0) == (meaning.has_minus(left) != meaning.has_minus(right))
   pieces = lifted_pair(upper, lower, lift, minus)

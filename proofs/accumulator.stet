@@ -33,8 +33,6 @@ proof fn shifts_combine(piece: Int, shift: Int, base: Int) {
   require 0 <= shift < 64, base >= 0
 
   claim piece * (1 << shift) * power(2, base) == piece * power(2, base + shift)
-
-  big.power_of_two_is_shift(shift)
 }
 
 proof fn zeros_add_nothing(limbs: [i128], size: Int) {

@@ -35,18 +35,6 @@ proof fn term_in_its_bin(term: F64, bin: Int, significand: Int) {
   big.exponents_add(2, max(bin % 0x800, 1) - 1, smallest_float_position)
 }
 
-proof fn empty_bins_hold_nothing(bins: [u64]) {
-  require every sum in bins { sum == 0 }
-
-  claim held(bins) == 0
-}
-
-proof fn empty_product_bins_hold_nothing(bins: [i128]) {
-  require every sum in bins { sum == 0 }
-
-  claim products_held(bins) == 0
-}
-
 proof fn held_after_store(before: [u64], after: [u64], at: Int) {
   require 0 <= at < before.size, after.size == before.size
   require every i in 0..before.size { i == at or after[i] == before[i] }
@@ -55,16 +43,6 @@ proof fn held_after_store(before: [u64], after: [u64], at: Int) {
 
   last = before.size - 1
   if at < last { held_after_store(before[..last], after[..last], at) }
-}
-
-proof fn products_held_after_store(before: [i128], after: [i128], at: Int) {
-  require 0 <= at < before.size, after.size == before.size
-  require every i in 0..before.size { i == at or after[i] == before[i] }
-
-  claim products_held(after) == products_held(before) + (after[at] - before[at]) * power(2, at)
-
-  last = before.size - 1
-  if at < last { products_held_after_store(before[..last], after[..last], at) }
 }
 
 proof fn product_in_its_bin(before: [i128], after: [i128], a: floats.Parts, b: floats.Parts) {
@@ -78,6 +56,5 @@ proof fn product_in_its_bin(before: [i128], after: [i128], a: floats.Parts, b: f
     == products_held(before)
       + (a.significand * power(2, a.scale)) * (b.significand * power(2, b.scale))
 
-  products_held_after_store(before, after, at)
   lists.product_of_parts(a, b)
 }

@@ -8,21 +8,12 @@ spec fn fits_after(taken: Int, units: Int) -> Bool {
   max(units, -units) <= power(2, max(3172 - 53 * taken, 1073))
 }
 
-proof fn nothing_fits_after_the_last(units: Int) {
-  require fits_after(max_floats, units)
-
-  claim is_negligible(units)
-
-  big.exponents_add(2, 1, 1073)
-}
-
 proof fn the_rest_never_overflows(taken: Int, units: Int) {
   require taken > 0, fits_after(taken, units)
 
   claim not overflows(units, :half_even)
 
   big.power_of_two_is_monotonic(max(3172 - 53 * taken, 1073), 3171)
-  rounding.where_floats_end(units)
 }
 
 proof fn the_rest_shrinks(taken: Int, units: Int, nearest: F64) {
@@ -38,16 +29,7 @@ proof fn the_rest_shrinks(taken: Int, units: Int, nearest: F64) {
   rounding.where_floats_end(units)
   big.power_of_two_is_monotonic(place, scale + 1127)
   rounding.error_is_half_a_place(units, nearest, scale)
-  big.exponents_add(2, 1, scale + 1073)
-  big.power_of_two_is_monotonic(scale + 1073, max(3172 - 53 * (taken + 1), 1073))
   rounding.reaches_only_up_to(units, :half_even, meaning.size_bits(nearest), 1)
-}
-
-proof fn one_more_leading_float(floats: [F64], whole: Int, next: F64) {
-  require are_leading_floats(floats, whole)
-  require rounds_to(whole - units_of_sum(floats), :half_even, next)
-
-  claim if next != 0.0 { are_leading_floats(floats + [next], whole) }
 }
 
 // Floats are whole numbers of steps, so taking them away leaves the digits below a step alone.
@@ -58,13 +40,6 @@ proof fn only_underflow_is_left(whole: Int, floats: [F64]) {
 
   step = power(2, 1074)
   sum_scaled(floats, step, x => steps_of(x), x => meaning.units_of(x))
-  near_a_multiple(whole, floats.sum(x => steps_of(x)), step)
-}
-
-proof fn near_a_multiple(number: Int, count: Int, step: Int) {
-  require -step < number - count * step < step
-
-  claim (max(number, -number) % step == 0) == (number == count * step)
 }
 
 // Limbs depend on when carries were made, but the number that's written doesn't.

@@ -7,10 +7,7 @@ proof fn four_bits_to_a_digit(count: Int) {
 
   claim power(16, count) == power(2, 4 * count)
 
-  if count > 0 {
-    four_bits_to_a_digit(count - 1)
-    big.exponents_add(2, 4, 4 * (count - 1))
-  }
+  if count > 0 { four_bits_to_a_digit(count - 1) }
 }
 
 proof fn pairs_are_bytes(pairs: [u8], bytes: [u8]) {
@@ -46,9 +43,6 @@ proof fn leading_zeros_add_nothing(digits: [u8], count: Int) {
 
   claim number_of(digits) == number_of(digits[count..])
   claim are_digits(digits) == are_digits(digits[count..])
-
-  digits_split(digits, count)
-  zeros_are_zero(digits[..count])
 }
 
 proof fn point_is_placed(digits: [u8], whole: [u8], fraction: [u8]) {
@@ -66,5 +60,4 @@ proof fn point_is_placed(digits: [u8], whole: [u8], fraction: [u8]) {
   digits_split(digits[whole.size..], fraction.size)
   zeros_are_zero(digits[whole.size..][fraction.size..])
   prove whole.find('.') is none
-  prove (whole + ['.'] + fraction).find('.') == whole.size
 }

@@ -48,11 +48,7 @@ pub proof fn next_pairs(left: [F64], right: [F64], start: Int, end: Int) {
   claim kind_of_dot(left[..end], right[..end]) == kind_of_dot(left[..start], right[..start])
     .plus(kind_of_dot(left[start..end], right[start..end]))
 
-  if start < end {
-    next_pairs(left, right, start, end - 1)
-    next_pair(left, right, end - 1)
-    next_pair(left[start..end], right[start..end], end - 1 - start)
-  }
+  if start < end { next_pairs(left, right, start, end - 1) }
 }
 
 pub proof fn when_a_dot_is_finite(left: [F64], right: [F64]) {

@@ -29,8 +29,6 @@ proof fn pieces_add_up(sum: Pieces, next: Pieces, count: Int, step: Int) {
 
   claim sum.plus(next).is_within(count + 1)
   claim sum.plus(next).value() * step == sum.value() * step + next.value() * step
-
-  prove sum.plus(next).value() == sum.value() + next.value()
 }
 
 proof fn flips(number: u64, minus: u64) {
@@ -53,7 +51,6 @@ proof fn lifting_is_exact(piece: u64, lift: u64) {
       == piece * power(2, lift)
   } by {
     big.power_of_two_is_shift(lift)
-    cases lift
   }
 }
 
@@ -71,6 +68,8 @@ proof fn lifting_a_pair_is_exact(upper: u64, lower: u64, lift: u64) {
 
   lifting_is_exact(upper, lift)
   lifting_is_exact(lower, lift)
+
+  // The two parts of the middle piece have no bits in common.
   prove if lift <= reach {
     middle == (shifted_up(upper, lift) & piece_mask) + carried_up(lower, lift)
   } by bits
@@ -95,8 +94,6 @@ proof fn lift_and_base(value: Int, size: Int, scale: Int, base: Int, is_negative
 
   claim value * power(2, base)
     == if is_negative { -(size * power(2, scale)) } else { size * power(2, scale) }
-
-  if size != 0 { big.exponents_add(2, scale - base, base) }
 }
 
 proof fn term_is_in_place(term: F64, base: Base, value: Int) {

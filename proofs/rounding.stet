@@ -95,13 +95,6 @@ pub proof fn reaches_only_up_to(units: Int, direction: Round, bits: Int, other: 
 pub proof fn where_floats_end(units: Int) {
   claim if max(units, -units) <= power(2, 3171) { not overflows(units, :half_even) }
   claim if max(units, -units) > power(2, 3172) { overflows(units, :half_even) }
-
-  worth_of_fields(2045, 1 << 52)
-  worth_of_fields(2045, 1 << 53)
-  big.exponents_add(2, 52, 3119)
-  big.exponents_add(2, 53, 3119)
-  floats_are_in_order(2046 << 52, meaning.infinity_bits - 1)
-  next_float_is_larger(meaning.infinity_bits - 1)
 }
 
 proof fn gap_is_at_most_a_place(bits: Int, scale: Int) {
@@ -113,7 +106,6 @@ proof fn gap_is_at_most_a_place(bits: Int, scale: Int) {
   significand = bits - own_scale * (1 << 52)
   worth_of_fields(own_scale, significand)
   worth_of_fields(own_scale, significand + 1)
-  big.power_of_two_is_monotonic(own_scale + 1074, scale + 1074)
 }
 
 // Floats of this scale reach 2^(scale + 1127) units, in steps of 2^(scale + 1074).
@@ -127,7 +119,6 @@ pub proof fn error_is_half_a_place(units: Int, nearest: F64, scale: Int) {
   (bits, top) = (meaning.size_bits(nearest), scale * (1 << 52) + (1 << 53))
   worth_of_fields(scale, 1 << 53)
   big.exponents_add(2, 53, scale + 1074)
-  next_float_is_larger(bits)
   if bits > 0 { next_float_is_larger(bits - 1) }
   if bits > top { floats_are_in_order(top, bits - 1) }
   if bits < top { gap_is_at_most_a_place(bits, scale) }
