@@ -349,6 +349,7 @@ pub fn Total.compare(self, other: Total) -> Int? {
 // Totals are equal if nothing can tell them apart. So unlike floats, two NaN totals are equal.
 Total is Equal {
   fn equals(self, other: Total) -> Bool {
+    claim never panics
     claim result == (@kind == other.kind and (not @is_finite() or @units() == other.units()))
 
     @kind == other.kind and (@kind == :nan or @compare(other) == 0)
@@ -361,6 +362,7 @@ pub Total is Shown, FromText {
   misfit = "must be an exact total, such as -0x1f.8"
 
   fn text(self) -> Text {
+    claim never panics
     claim @is_written_as(result)
     claim if @is_finite() { result == hexadecimal.format(@finite_part.to_integer()) }
 
