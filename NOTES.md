@@ -17,6 +17,7 @@
 5. Overflow is reported only if the final rounded total is too large.
 6. Totals compare by their exact values, however small the difference.
 7. The list of floats adds up to exactly the total.
+8. A total's text reads back as the same total, and equal totals have the same text.
 
 ## Other rules
 - A total that isn't zero keeps its sign if it rounds to zero, so a tiny negative total gives -0.0.

@@ -53,30 +53,40 @@ plain float loop takes 1.3.
 
 | | Terms of similar size | Terms spread over 2^900 |
 |-|-:|-:|
-| `sum`, `add_all` | 1.5 | 2.5 |
-| `dot`, `add_dot` | 3.4 | 5.2 |
-| `add` | 5 | 5 |
-| `add_product` | 10 | 10 |
+| `sum`, `add_all` | 1.7 | 2.2 |
+| `dot`, `add_dot` | 3.2 | 5.4 |
+| `add` | 6 | 6 |
+| `add_product` | 12 | 12 |
 
 ## What's proved
-For finite terms that are added or subtracted one at a time, and for totals that are merged or
+These hold for terms added one at a time, for lists of any length (`sum`, `dot`, `Total.of`,
+`add_all` and `add_dot`, with their vector and binned code), and for totals that are merged or
 subtracted:
-- A total is exactly the sum of its floats and products.
-- The same terms give equal totals in any order or grouping, and equal totals round to the same bits.
-- Adding a term and subtracting it restores the total.
-- `round` gives the correctly rounded float in each of the seven directions, and fails exactly when
-  that's too large. `:floor` and `:ceiling` enclose the total, no float is nearer than the default
-  result, and a total within the floats' range never overflows.
-- `compare` orders finite totals by their exact values.
-- None of these calls panics, for any input.
+- A finite total is exactly the sum of its floats and products.
+- A total is finite exactly when all of its terms are. It's NaN if a term is NaN or zero times an
+  infinity, or if it has infinities of both signs. Otherwise it's the infinity that it has.
+- The same terms give equal totals in any order or grouping, even with infinities and NaNs, and equal
+  totals round to the same bits.
+- Adding a finite term and subtracting it restores the total.
+- `round`, `sum` and `dot` give the correctly rounded float in each of the seven directions. They fail
+  exactly when that's too large, with IEEE 754's result as the `substitute`. `:floor` and `:ceiling`
+  enclose the total, no float is nearer than the default result, and a total within the floats'
+  range never overflows.
+- `compare` and `==` go by exact values. `compare` treats infinities and NaNs as floats do.
+- `to_floats` gives at most 40 floats that add up to exactly the total. None is zero, and each is the
+  nearest to what's left. It fails with `Overflow` exactly when `round()` does, and otherwise with
+  `Underflow` exactly when the total has digits below 2^-1074. `leading_floats` picks its floats in
+  the same way, and stops short of its count only if what's left rounds to zero.
+- A total's text is worth exactly the total and reads back as an equal one, and equal totals have the
+  same text. `Total.parse` accepts every well-formed text at its exact value, and nothing else.
+- None of these calls panics, for any input, unless memory runs out or a dot product's lists differ
+  in size. The sizes are checked on every call.
 
-meaning.stet says what a float is worth and what rounding means, and proved.stet has the laws.
-
-That the floats from `to_floats` add up to the total is checked on every call.
+meaning.stet says what floats, lists and text are worth and what rounding means, and proved.stet has
+the laws. The proofs rely on the claims of Stet's `big` package and standard library.
 
 ## What's only tested
-- The calls that take lists: `sum`, `dot`, `Total.of`, `add_all` and `add_dot`. They have faster code
-  of their own, which is compared with a model on big integers and with the proved calls.
-- Which floats `to_floats` and `leading_floats` give, how many, and when they fail.
-- Writing a total as text, JSON or bytes, and reading it back.
-- Which infinity or NaN a total becomes and how those compare, and an overflow's `substitute`.
+- That JSON and bytes carry a total. The proofs stop at the text that they write and read.
+- That text is written in lower case, with no zeros to spare.
+- That the vector code takes terms of similar size. The proofs let it refuse any block, which would
+  only cost time.

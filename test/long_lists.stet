@@ -1,4 +1,4 @@
-// Runs millions of terms through the list calls, and compares them with the proved calls that take
+// Runs millions of terms through the built list calls, and compares them with the calls that take
 // one term at a time.
 
 import exactsum { Total }
