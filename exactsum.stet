@@ -3,6 +3,8 @@
 
 pub module
 
+must not panic
+
 part proofs/exactsum
 
 import big { power }

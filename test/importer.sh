@@ -1,5 +1,6 @@
 #!/bin/sh
-# Adds the package to a new program that says `must not panic`, and proves that program.
+# Adds the package to a new program that says `must not panic`, and proves that program. It makes
+# every public call, with arguments that the prover knows nothing about.
 #
 # A program inside this folder wouldn't do. There the prover uses all of the package's claims, and
 # it accepts code that it refuses in an importer.
@@ -14,13 +15,35 @@ cd "$program"
 stet add "$package" local/exactsum
 
 cat > src/main.stet <<'END'
-import local/exactsum
+import local/exactsum { Total }
 
 must not panic
 
 fn main() {
-  terms = Env.args().filter_map(arg => arg.to_float())
-  Console.print("{exactsum.sum(terms)}")
+  args = Env.args().filter_map(arg => arg.utf8())
+  left = args.filter_map(arg => arg.to_float())
+  right = left.map(x => 1.0 / x)
+  direction = args.filter_map(arg => Round.from_name(arg)).first() else :half_even
+
+  var total = Total.of(left)
+  total.add_all(right)
+  total.add_dot(left, right)
+  for at, x in left {
+    total.add(x)
+    total.subtract(x)
+    total.add_product(x, right[at])
+    total.subtract_product(x, right[at])
+  }
+
+  for arg in args {
+    total.merge(Total.parse(arg) else Total.new())
+    total.subtract_total(Total.read(arg) else Total.new())
+  }
+
+  Console.print("{exactsum.sum(left, direction)} {exactsum.dot(left, right, direction)}")
+  Console.print("{total} {total.is_finite()} {total.round(direction)}")
+  Console.print("{total.to_floats()} {total.leading_floats(left.size)}")
+  Console.print("{total == Total.of(right)} {total.compare(Total.of(right)) is none}")
 }
 END
 
