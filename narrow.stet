@@ -51,10 +51,13 @@ inline fn Pieces.plus(self, other: Pieces) -> Pieces {
 }
 
 // Adds whole blocks until one is refused, and returns how many terms that was.
+//
+// The count's range is a claim of its own, since only a short claim removes a caller's guards.
 pub fn add_leading(edit accumulator: Accumulator, terms: [F64]) -> Int {
   spec before = (old accumulator).value()
   claim never panics
-  claim 0 <= result <= terms.size and kind_of_terms(terms[..result]) == :finite
+  claim 0 <= result <= terms.size
+  claim kind_of_terms(terms[..result]) == :finite
   claim accumulator.value() == before + units_of_sum(terms[..result])
 
   var base: Base = 0
@@ -79,7 +82,8 @@ pub fn add_leading_products(edit accumulator: Accumulator, left: [F64], right: [
 
   spec before = (old accumulator).value()
   claim never panics
-  claim 0 <= result <= left.size and kind_of_dot(left[..result], right[..result]) == :finite
+  claim 0 <= result <= left.size
+  claim kind_of_dot(left[..result], right[..result]) == :finite
   claim accumulator.value() == before + units_of_dot(left[..result], right[..result])
 
   var base: ProductBase = 0
