@@ -14,7 +14,7 @@ import ./floats { Kind, parts_of, smallest_float_position }
 import ./hexadecimal
 import ./meaning {
   are_leading_floats, is_negligible, kind_of, kind_of_dot, kind_of_product, kind_of_terms,
-  units_of_dot, overflows, rounds_to, steps_of, underflows, units_of_sum,
+  units_of_dot, overflows, rounds_to, steps_of, substitute_for, underflows, units_of_sum,
 }
 import ./narrow
 import ./proofs/lists
@@ -43,6 +43,9 @@ pub fn sum(terms: [F64], direction: Round = :half_even) -> F64 fails Overflow {
   claim fails == (kind == :finite and overflows(units_of_sum(terms), direction))
   claim if succeeds { kind_of(result) == kind }
   claim if succeeds and kind == :finite { rounds_to(units_of_sum(terms), direction, result) }
+  claim if fails Overflow { substitute } {
+    identical(substitute, substitute_for(units_of_sum(terms), direction))
+  }
 
   Total.of(terms).round(direction)
 }
@@ -56,6 +59,9 @@ pub fn dot(left: [F64], right: [F64], direction: Round = :half_even) -> F64 fail
   claim fails == (kind == :finite and overflows(units_of_dot(left, right), direction))
   claim if succeeds { kind_of(result) == kind }
   claim if succeeds and kind == :finite { rounds_to(units_of_dot(left, right), direction, result) }
+  claim if fails Overflow { substitute } {
+    identical(substitute, substitute_for(units_of_dot(left, right), direction))
+  }
 
   var total = Total.new()
   total.add_dot(left, right)
@@ -235,7 +241,7 @@ pub fn Total.round(self, direction: Round = :half_even) -> F64 fails Overflow {
   claim if succeeds and @is_finite() { rounds_to(@units(), direction, result) }
   claim if succeeds { kind_of(result) == @kind }
   claim if fails Overflow { substitute } {
-    identical(substitute, meaning.substitute_for(@units(), direction))
+    identical(substitute, substitute_for(@units(), direction))
   }
 
   match @kind {
@@ -253,6 +259,10 @@ pub fn Total.to_floats(self) -> List<F64> fails Overflow | Underflow {
   spec is_too_large = @is_finite() and overflows(@units(), :half_even)
   claim never panics
   claim (fails Overflow { .. }) == is_too_large
+  claim if fails Overflow { substitute } {
+    identical(substitute, substitute_for(@units(), :half_even))
+  }
+
   claim (fails Underflow {}) == (@is_finite() and not is_too_large and underflows(@units()))
   claim if succeeds and @is_finite() {
     units_of_sum(result) == @units() and are_leading_floats(result, @units())
@@ -275,6 +285,10 @@ pub fn Total.to_floats(self) -> List<F64> fails Overflow | Underflow {
 pub fn Total.leading_floats(self, count: Size) -> List<F64> fails Overflow {
   claim never panics
   claim fails == (count > 0 and @is_finite() and overflows(@units(), :half_even))
+  claim if fails Overflow { substitute } {
+    identical(substitute, substitute_for(@units(), :half_even))
+  }
+
   claim if succeeds { result.size <= count }
   claim if succeeds and @is_finite() {
     are_leading_floats(result, @units())
@@ -294,6 +308,10 @@ fn Total.remove_floats(edit self, count: Size) -> List<F64> fails Overflow {
   spec was_finite = (old self).is_finite()
   claim never panics
   claim fails == (count > 0 and was_finite and overflows(whole, :half_even))
+  claim if fails Overflow { substitute } {
+    identical(substitute, substitute_for(whole, :half_even))
+  }
+
   claim if succeeds { result.size <= min(count, max_floats) }
   claim if succeeds and was_finite {
     units_of_sum(result) + @units() == whole and are_leading_floats(result, whole)

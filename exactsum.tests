@@ -269,6 +269,15 @@ expect sum([1.0, 1e-30], :ceiling) == 1.0 + F64.epsilon()
 expect dot([1e200, 3.0, -1e200], [1e200, 0.5, 1e200]) == 1.5
 expect dot([1.0, 1e-30], [1.0, -1e-30], :floor) == 1.0 - F64.epsilon() / 2.0
 
+test "every call that overflows carries the result that IEEE 754 gives" {
+  terms = [-largest, -largest]
+  expect (sum(terms) catch e { e.substitute }) == -infinity
+  expect (dot(terms, terms) catch e { e.substitute }) == infinity
+  expect (dot(terms, terms, :floor) catch e { e.substitute }) == largest
+  expect (Total.of(terms).to_floats() catch Overflow(e) { [e.substitute] }) == [-infinity]
+  expect (Total.of(terms).leading_floats(1) catch e { [e.substitute] }) == [-infinity]
+}
+
 test "a list whose sizes spread out partway is added once, in full" {
   var rng = random.new(1)
   wide_count = each(0, 100, min_binned_size + 100)
