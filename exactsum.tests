@@ -269,6 +269,13 @@ expect sum([1.0, 1e-30], :ceiling) == 1.0 + F64.epsilon()
 expect dot([1e200, 3.0, -1e200], [1e200, 0.5, 1e200]) == 1.5
 expect dot([1.0, 1e-30], [1.0, -1e-30], :floor) == 1.0 - F64.epsilon() / 2.0
 
+test "by default a list rounds to the nearest float, and a tie to the even one" {
+  half = F64.epsilon() / 2.0
+  (small, nearest) = each((half, 1.0), (3.0 * half, 1.0 + 4.0 * half))
+  expect sum([1.0, small]) == nearest
+  expect dot([1.0, small], [1.0, 1.0]) == nearest
+}
+
 test "every call that overflows carries the result that IEEE 754 gives" {
   terms = [-largest, -largest]
   expect (sum(terms) catch e { e.substitute }) == -infinity

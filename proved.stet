@@ -2,7 +2,7 @@
 
 import ./exactsum { Total }
 import ./floats { Kind }
-import ./meaning { kind_of, kind_of_product, kind_of_sum, steps_of, units_of }
+import ./meaning { kind_of, kind_of_product, kind_of_sum, rounds_to, steps_of, units_of }
 import ./proofs/lists
 import ./rounding
 
@@ -161,6 +161,19 @@ pub proof fn equal_totals_give_the_same_bits(left: Total, right: Total, directio
   require left == right
 
   claim rounded_bits(left, direction) == rounded_bits(right, direction)
+}
+
+// The claims on `sum` and `dot` hold in any direction, so they don't say which is the default.
+pub proof fn lists_round_to_nearest_by_default(left: [F64], right: [F64]) {
+  require left.size == right.size
+
+  claim if exactsum.sum(left) returns x and x.is_finite() {
+    rounds_to(meaning.units_of_sum(left), :half_even, x)
+  }
+
+  claim if exactsum.dot(left, right) returns x and x.is_finite() {
+    rounds_to(meaning.units_of_dot(left, right), :half_even, x)
+  }
 }
 
 pub fn text_reads_back(total: Total) -> Bool {
