@@ -235,6 +235,23 @@ test "a total can be sent as text, JSON or bytes, and added to" (steps: List<Ste
   expect received == total
 }
 
+data RawReport is Json, Bytes { total: Text }
+
+test "JSON and bytes refuse text that isn't a total's" {
+  (text, expected) = each(
+    ("0x1.8", Total.parse("0x1.8")),
+    ("", none),
+    ("1.5", none),
+    ("0x1.", none),
+    ("0x1.8p+0", none),
+    ("NaN", none),
+  )
+
+  raw = RawReport { total: text }
+  expect json.try_decode<Report>(json.encode(raw))?.total == expected
+  expect bytes.try_decode<Report>(bytes.encode(raw))?.total == expected
+}
+
 test "a total's text is the same in every version" {
   (x, text) = each((-31.5, "-0x1f.8"), (infinity, "inf"), (-infinity, "-inf"), (F64.nan(), "nan"))
   expect json.encode(Report { total: one_by_one([x]) }) == "\{\"total\":\"{text}\"}"

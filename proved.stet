@@ -182,6 +182,13 @@ pub fn text_reads_back(total: Total) -> Bool {
   Total.parse("{total}") == total and Total.read(total.text()) == total
 }
 
+// JSON and the other formats call `read`, so they refuse whatever `parse` does.
+pub fn formats_read_as_parse_does(text: Str) -> Bool {
+  claim result
+
+  Total.read(text) == Total.parse(text)
+}
+
 pub proof fn equal_totals_have_the_same_text(left: Total, right: Total) {
   require left == right
 
