@@ -7,7 +7,15 @@
   direction, and the failure carries the float that IEEE 754 would give.
 - **What does the list of floats do with digits that no float has?** Products can leave digits below
   2^-1074. The call that promises every digit fails then, and a second call gives the leading floats.
+  One small product is enough: `to_floats` fails on 1 + 1e-150 × 1e-150. It could instead return the
+  floats along with a total of what's left.
 - **Which floats?** They're taken to be F64. An F32 can be added exactly, but there's no rounding to one.
+  `F32(total.round())` rounds twice, so 1 + 2^-24 + 2^-80 gives 1 where 1.0000001 is nearer. A call
+  that rounds straight to an F32 could be added.
+- **Should `parse` refuse totals that no real sum could reach?** It takes any number of digits before
+  the point, so that every total reads back. But a total that merges a huge one stays large and slow,
+  even if that's subtracted again: after 10 MB of text, each `add` takes 8 µs in place of 6 ns. A limit
+  would protect a program whose peers aren't trusted, but some totals would no longer read back.
 
 ## Rules that must always hold
 1. Nothing is lost: a total is exactly the sum of the floats and products that went into it.

@@ -41,7 +41,8 @@ demo/main.stet is a longer example, which `stet build demo/main.stet -o tmp/demo
 
 A direction is a `Round`. The default is `:half_even`, the nearest float. `:floor` and `:ceiling` go
 toward -∞ and +∞, while `:down` and `:up` go toward and away from zero. `:half_down` and `:half_up`
-give the nearest float, with ties going toward and away from zero.
+give the nearest float, with ties going toward and away from zero. Converting the result to an F32
+rounds it a second time, which can miss the nearest F32.
 
 Infinities and NaNs act as they do in float arithmetic: a total that has taken one is never finite
 again, and rounds to its infinity or NaN without failing. An exact zero always rounds to +0.0.
@@ -57,6 +58,9 @@ plain float loop takes 1.3.
 | `dot`, `add_dot` | 3.2 | 5.4 |
 | `add` | 6 | 6 |
 | `add_product` | 12 | 12 |
+
+`Total.parse` takes text of any length, and a total that has merged a huge one stays large and slow.
+So limit the size of text from a source that you don't trust. Real totals need under 1,100 bytes.
 
 ## What's proved
 These hold for terms added one at a time, for lists of any length (`sum`, `dot`, `Total.of`,
@@ -80,7 +84,7 @@ subtracted:
 - A total's text is worth exactly the total and reads back as an equal one, and equal totals have the
   same text. `Total.parse` accepts every well-formed text at its exact value, and nothing else.
 - None of these calls panics, for any input, unless memory runs out or a dot product's lists differ
-  in size. The sizes are checked on every call.
+  in size. The sizes are checked on every call. A program that says `must not panic` can use them all.
 
 meaning.stet says what floats, lists and text are worth and what rounding means, and proved.stet has
 the laws. The proofs rely on the claims of Stet's `big` package and standard library.
