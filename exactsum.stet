@@ -10,7 +10,7 @@ part proofs/exactsum
 import big { power }
 import ./accumulator { Accumulator, piece_bits }
 import ./bins
-import ./floats { Kind, parts_of, smallest_float_position }
+import ./floats { Kind, binary_point, parts_of, smallest_float_position }
 import ./hexadecimal
 import ./meaning {
   are_leading_floats, is_negligible, kind_of, kind_of_dot, kind_of_product, kind_of_terms,
@@ -18,6 +18,7 @@ import ./meaning {
 }
 import ./narrow
 import ./proofs/lists
+import ./ratios
 import ./rounding
 
 pub type Overflow = rounding.Overflow
@@ -27,6 +28,17 @@ pub data Underflow {}
 
 Underflow is Shown {
   fn text(self) -> Text { "the total has digits that are too small for any float" }
+}
+
+// The result that was asked for has no value.
+pub type Undefined = division_by_zero
+
+Undefined is Shown {
+  fn text(self) -> Text {
+    match self {
+      :division_by_zero => "the quotient is undefined, since the divisor is zero"
+    }
+  }
 }
 
 // Floats span 2,098 places, and each one in a list starts at least 53 below the one before.
@@ -249,6 +261,32 @@ pub fn Total.round(self, direction: Round = :half_even) -> F64 fails Overflow {
     :infinity => F64.infinity()
     :negative_infinity => -F64.infinity()
     :nan => F64.nan()
+  }
+}
+
+// Returns this total divided by another, rounded once. It's undefined if the divisor is zero.
+//
+// Infinities and NaNs divide as floats do, except that a finite total over an infinity is +0.0.
+pub fn Total.divided_by(self, divisor: Total, direction: Round = :half_even) -> F64
+    fails Overflow | Undefined {
+  denominator = divisor.finite_part.to_integer()
+  if divisor.is_finite() and denominator.is_zero() { fail Undefined.division_by_zero }
+
+  match (@kind, divisor.kind) {
+    (:finite, :finite) => {
+      // The totals' units cancel, so the shift puts the quotient back in units.
+      shifted = @finite_part.to_integer().shl(binary_point)
+      numerator = if denominator.negative { shifted.neg() } else { shifted }
+      ratios.round_quotient(numerator, denominator.magnitude, direction)
+    }
+    (:finite, :infinity | :negative_infinity) => 0.0
+    (:infinity, :finite) => if denominator.negative { -F64.infinity() } else { F64.infinity() }
+    (:negative_infinity, :finite) => if denominator.negative {
+      F64.infinity()
+    } else {
+      -F64.infinity()
+    }
+    else => F64.nan()
   }
 }
 

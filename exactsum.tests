@@ -2,7 +2,7 @@ import big { Integer }
 import bytes { Bytes }
 import json { Json }
 import random
-import ./model { rounded_bits, units_of, units_of_product }
+import ./model { quotient_bits, rounded_bits, units_of, units_of_product }
 import ./samples { Sample }
 
 const infinity = F64.infinity()
@@ -316,3 +316,73 @@ test "a list whose sizes spread out partway is added once, in full" {
   for term in terms { expected.add_product(term, term) }
   expect total == expected
 }
+
+fn products(pairs: [(F64, F64)]) -> Total {
+  var total = Total.new()
+  for (a, b) in pairs { total.add_product(a, b) }
+  total
+}
+
+test "a quotient is what the model says" (a: List<Step>, b: List<Step>, direction: Round) {
+  (dividend, divisor) = (total_after(a), total_after(b))
+  if model_after(b).is_zero() {
+    expect dividend.divided_by(divisor, direction) fails Undefined.division_by_zero
+  } else if quotient_bits(model_after(a).shl(2148), model_after(b), direction) is some(bits) {
+    expect dividend.divided_by(divisor, direction).bits() == bits
+  } else {
+    expect dividend.divided_by(divisor, direction) fails Overflow { .. }
+  }
+}
+
+test "a quotient of two floats is the processor's" (a: Sample, b: Sample) {
+  if b.float() == 0.0 { return }
+  quotient = one_by_one([a.float()]).divided_by(one_by_one([b.float()])) catch Overflow(e) {
+    e.substitute
+  }
+
+  expect quotient == a.float() / b.float()
+}
+
+test "totals beyond the floats' range divide exactly" {
+  (one, three) = (products([(1e200, 1e200)]), products(List.filled(3, (1e200, 1e200))))
+  expect one.divided_by(three) == 0.3333333333333333
+  expect one.divided_by(three, :ceiling) == 0.33333333333333337
+  expect one_by_one([infinity]).divided_by(products([(-1e-200, 1e-200)])) == -infinity
+  expect one.divided_by(one_by_one([-infinity])).bits() == 0
+}
+
+test "a quotient that's too large carries the result that IEEE 754 gives" {
+  (x, direction, expected) = each(
+    (1.0, Round.half_even, infinity),
+    (1.0, Round.floor, largest),
+    (-1.0, Round.floor, -infinity),
+    (-1.0, Round.down, -largest),
+  )
+
+  tiny = products([(1e-200, 1e-200)])
+  expect one_by_one([x]).divided_by(tiny, direction) fails Overflow { .. }
+  expect (one_by_one([x]).divided_by(tiny, direction) catch Overflow(e) { e.substitute })
+    == expected
+}
+
+test "an exact zero quotient is positive, and a tiny one keeps its sign" {
+  expect Total.new().divided_by(one_by_one([-5.0]), each(Round.all)).bits() == 0
+
+  huge = products([(-largest, largest)])
+  expect products([(smallest, smallest)]).divided_by(huge).bits() == (-0.0).bits()
+  expect products([(smallest, smallest)]).divided_by(huge, :floor) == -smallest
+}
+
+test "infinities and NaNs divide as floats do, except by zero or to a negative zero" {
+  values = [0.0, -1.0, 1.0, infinity, -infinity, F64.nan()]
+  (a, b, direction) = (each(values), each(values), each(Round.all))
+  (dividend, divisor) = (one_by_one([a]), one_by_one([b]))
+  if b == 0.0 {
+    expect dividend.divided_by(divisor, direction) fails Undefined.division_by_zero
+  } else {
+    expected = if (a / b).is_nan() { F64.nan() } else if a / b == 0.0 { 0.0 } else { a / b }
+    expect dividend.divided_by(divisor, direction).bits() == expected.bits()
+  }
+}
+
+expect "{Undefined.division_by_zero}" == "the quotient is undefined, since the divisor is zero"

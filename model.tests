@@ -14,21 +14,31 @@ pub fn units_of_product(a: F64, b: F64) -> Integer { units_of(a).mul(units_of(b)
 
 // Returns the bits of the rounded float, or none if it's too large.
 pub fn rounded_bits(units: Integer, direction: Round) -> u64? {
-  size = units.abs()
-  if size.compare(units_or_limit(F64.infinity())) >= 0 { return none }
+  search(units.negative, direction, mark => units.abs().compare(mark))
+}
+
+// The same for numerator / denominator units. The model never divides.
+pub fn quotient_bits(numerator: Integer, denominator: Integer, direction: Round) -> u64? {
+  is_negative = numerator.sign() * denominator.sign() < 0
+  search(is_negative, direction, mark => numerator.abs().compare(mark.mul(denominator.abs())))
+}
+
+// Rounds a number that's only known by how its size compares with any whole number of units.
+fn search(is_negative: Bool, direction: Round, versus: fn(Integer) -> Int) -> u64? {
+  if versus(units_or_limit(F64.infinity())) >= 0 { return none }
 
   // Positive floats are in the order of their bits, so a search finds the two on either side.
   count = Int(F64.infinity().bits())
-  beyond = count.partition_point(bits => units_of(F64.from_bits(u64(bits))).compare(size) <= 0)
+  beyond = count.partition_point(bits => versus(units_of(F64.from_bits(u64(bits)))) >= 0)
   inner = F64.from_bits(u64(beyond - 1))
-  outer = if units_of(inner) == size { inner } else { F64.from_bits(u64(beyond)) }
+  outer = if versus(units_of(inner)) == 0 { inner } else { F64.from_bits(u64(beyond)) }
 
-  versus_middle = size.sub(units_of(inner)).compare(units_or_limit(outer).sub(size))
+  versus_middle = versus(units_of(inner).add(units_or_limit(outer)).shr(1))
   chosen = match direction {
     :up => outer
     :down => inner
-    :ceiling => if units.negative { inner } else { outer }
-    :floor => if units.negative { outer } else { inner }
+    :ceiling => if is_negative { inner } else { outer }
+    :floor => if is_negative { outer } else { inner }
     :half_up => if versus_middle >= 0 { outer } else { inner }
     :half_down => if versus_middle > 0 { outer } else { inner }
     :half_even if versus_middle == 0 => if inner.bits() % 2 == 0 { inner } else { outer }
@@ -36,7 +46,7 @@ pub fn rounded_bits(units: Integer, direction: Round) -> u64? {
   }
 
   if not chosen.is_finite() { return none }
-  (if units.negative { -chosen } else { chosen }).bits()
+  (if is_negative { -chosen } else { chosen }).bits()
 }
 
 // Infinity stands for 2^1024, which would be the next float if exponents had no limit.

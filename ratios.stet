@@ -1,0 +1,32 @@
+// Rounds a quotient, whose digits may never end.
+//
+// Rounding only depends on a number's leading digits, and on whether any others follow them. So
+// only those are worked out, which takes linear time however large the operands are.
+
+import big { Integer, Nat }
+import ./rounding { Overflow }
+
+// A float has 53 digits, and one more says whether the rest is under half of its last place.
+const min_digits = 54
+
+// Rounds numerator / denominator units.
+pub fn round_quotient(numerator: Integer, denominator: Nat, direction: Round) -> F64
+    fails Overflow {
+  place = max(numerator.magnitude.bit_length() - denominator.bit_length() - min_digits, 1)
+  (digits, is_exact) = divide(numerator.magnitude, denominator, place)
+  size = stand_in(digits, is_exact, place)
+  rounding.to_float(Integer.from_sign_and_magnitude(numerator.negative, size), direction)
+}
+
+// Returns the quotient's digits from `place` up, and whether they're all that it has.
+fn divide(numerator: Nat, denominator: Nat, place: Size) -> (i128, Bool) {
+  division = numerator.long_div_rem(denominator.shl(place)) else panic("the denominator isn't zero")
+  digits = division.quotient.to_integer().to_i128() else panic("only a few digits are asked for")
+  (digits, division.remainder.is_zero())
+}
+
+// Returns a whole number of units that rounds as the exact number does. It has the same digits from
+// `place` up, and below them a single one stands for any that were dropped.
+fn stand_in(digits: i128, is_exact: Bool, place: Size) -> Nat {
+  Nat.from_u64(u64(2 * digits + Int(not is_exact))).shl(place - 1)
+}
