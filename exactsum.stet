@@ -7,7 +7,7 @@ must not panic
 
 part proofs/exactsum
 
-import big { power }
+import big { Nat, power }
 import ./accumulator { Accumulator, piece_bits }
 import ./bins
 import ./floats { Kind, binary_point, parts_of, smallest_float_position }
@@ -31,12 +31,13 @@ Underflow is Shown {
 }
 
 // The result that was asked for has no value.
-pub type Undefined = division_by_zero
+pub type Undefined = division_by_zero | negative_root
 
 Undefined is Shown {
   fn text(self) -> Text {
     match self {
       :division_by_zero => "the quotient is undefined, since the divisor is zero"
+      :negative_root => "the square root is undefined, since the total is below zero"
     }
   }
 }
@@ -287,6 +288,20 @@ pub fn Total.divided_by(self, divisor: Total, direction: Round = :half_even) -> 
       -F64.infinity()
     }
     else => F64.nan()
+  }
+}
+
+// Returns the total's square root, rounded once. It's undefined if the total is below zero.
+pub fn Total.sqrt(self, direction: Round = :half_even) -> F64 fails Overflow | Undefined {
+  match @kind {
+    :finite => {
+      units = @finite_part.to_integer()
+      if units.negative { fail Undefined.negative_root }
+      ratios.round_root(units.magnitude.shl(binary_point), Nat.from_u64(1), direction)
+    }
+    :infinity => F64.infinity()
+    :negative_infinity => fail Undefined.negative_root
+    :nan => F64.nan()
   }
 }
 

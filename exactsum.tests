@@ -2,7 +2,7 @@ import big { Integer }
 import bytes { Bytes }
 import json { Json }
 import random
-import ./model { quotient_bits, rounded_bits, units_of, units_of_product }
+import ./model { quotient_bits, root_bits, rounded_bits, units_of, units_of_product }
 import ./samples { Sample }
 
 const infinity = F64.infinity()
@@ -386,3 +386,47 @@ test "infinities and NaNs divide as floats do, except by zero or to a negative z
 }
 
 expect "{Undefined.division_by_zero}" == "the quotient is undefined, since the divisor is zero"
+
+test "a root is what the model says" (steps: List<Step>, direction: Round) {
+  (total, units) = (total_after(steps), model_after(steps))
+  if units.negative {
+    expect total.sqrt(direction) fails Undefined.negative_root
+  } else {
+    bits: u64? = total.sqrt(direction).bits() catch Overflow(_) { none }
+    expect bits == root_bits(units.shl(2148), Integer.from_int(1), direction)
+  }
+}
+
+test "a float's root is the processor's, and its square's root is its size" (x: Sample) {
+  size = x.float().abs()
+  expect one_by_one([size]).sqrt() == size.sqrt()
+  expect products([(x.float(), x.float())]).sqrt(each(Round.all)) == size
+}
+
+test "a norm only overflows if it's too large itself" {
+  squares = products([(3e200, 3e200), (4e200, 4e200)])
+  expect squares.sqrt() == 4.9999999999999995e200
+  expect squares.sqrt(:ceiling) == 5e200
+
+  just_past = products([(largest, largest), (smallest, smallest)])
+  expect just_past.sqrt() == largest
+  expect (just_past.sqrt(:ceiling) catch Overflow(e) { e.substitute }) == infinity
+  expect just_past.sqrt(:ceiling) fails Overflow { .. }
+}
+
+test "the smallest product breaks a root's tie" {
+  var total = one_by_one([F64(1).ldexp(106), F64(1).ldexp(54), 1.0])
+  expect total.sqrt() == 9007199254740992.0
+  expect total.sqrt(:half_up) == 9007199254740994.0
+  total.add_product(smallest, smallest)
+  expect total.sqrt() == 9007199254740994.0
+}
+
+test "zero, infinity and NaN are their own roots, and nothing below zero has one" {
+  direction = each(Round.all)
+  for x in [0.0, infinity, F64.nan()] { expect one_by_one([x]).sqrt(direction).bits() == x.bits() }
+  expect products([(-smallest, smallest)]).sqrt(direction) fails Undefined.negative_root
+  expect one_by_one([-infinity]).sqrt(direction) fails Undefined.negative_root
+}
+
+expect "{Undefined.negative_root}" == "the square root is undefined, since the total is below zero"

@@ -23,6 +23,11 @@ pub fn quotient_bits(numerator: Integer, denominator: Integer, direction: Round)
   search(is_negative, direction, mark => numerator.abs().compare(mark.mul(denominator.abs())))
 }
 
+// The same for the root of numerator / denominator squared units. The model never takes a root.
+pub fn root_bits(numerator: Integer, denominator: Integer, direction: Round) -> u64? {
+  search(false, direction, mark => numerator.compare(mark.mul(mark).mul(denominator)))
+}
+
 // Rounds a number that's only known by how its size compares with any whole number of units.
 fn search(is_negative: Bool, direction: Round, versus: fn(Integer) -> Int) -> u64? {
   if versus(units_or_limit(F64.infinity())) >= 0 { return none }

@@ -1,4 +1,4 @@
-// Rounds a quotient, whose digits may never end.
+// Rounds a quotient or its square root, whose digits may never end.
 //
 // Rounding only depends on a number's leading digits, and on whether any others follow them. So
 // only those are worked out, which takes linear time however large the operands are.
@@ -16,6 +16,26 @@ pub fn round_quotient(numerator: Integer, denominator: Nat, direction: Round) ->
   (digits, is_exact) = divide(numerator.magnitude, denominator, place)
   size = stand_in(digits, is_exact, place)
   rounding.to_float(Integer.from_sign_and_magnitude(numerator.negative, size), direction)
+}
+
+// Rounds the square root of numerator / denominator, which is in squared units.
+pub fn round_root(numerator: Nat, denominator: Nat, direction: Round) -> F64 fails Overflow {
+  place = max((numerator.bit_length() - denominator.bit_length()) / 2 - min_digits, 1)
+  (square, is_exact) = divide(numerator, denominator, 2 * place)
+  digits = whole_root(square)
+  size = stand_in(digits, is_exact and digits * digits == square, place)
+  rounding.to_float(size.to_integer(), direction)
+}
+
+// Returns the square root, rounded down. `Nat.sqrt` isn't proved, and `isqrt` stops at 64 bits.
+fn whole_root(square: i128) -> i128 {
+  var low: i128 = 0, high: i128 = 1 << (min_digits + 1)
+  while high - low > 1 {
+    middle = (low + high) / 2
+    if middle * middle <= square { low = middle } else { high = middle }
+  }
+
+  low
 }
 
 // Returns the quotient's digits from `place` up, and whether they're all that it has.
