@@ -20,8 +20,10 @@ import ./narrow
 import ./proofs/lists
 import ./ratios
 import ./rounding
+import ./summary
 
 pub type Overflow = rounding.Overflow
+pub type Summary = summary.Summary
 
 // The total has digits below 2^-1074, which no float can carry. Only products can leave those.
 pub data Underflow {}
