@@ -1,6 +1,6 @@
 // A series' count, sum and sum of squares, from which its mean and spread follow exactly.
 
-import big { Integer }
+import big { Integer, Nat }
 import ./exactsum { Total }
 
 // The count has no limit, and is negative if more values were removed than added.
@@ -57,4 +57,32 @@ pub fn Summary.subtract_summary(edit self, other: Summary) {
   @count = @count.sub(other.count)
   @sum.subtract_total(other.sum)
   @sum_of_squares.subtract_total(other.sum_of_squares)
+}
+
+// A summary prints as its three parts, as in "2 0x4 0xa". Equal summaries have the same text, and
+// JSON and the other formats write it too.
+pub Summary is Shown, FromText {
+  misfit = "must be a count and two exact totals, such as 2 0x4 0xa"
+
+  fn text(self) -> Text { "{@count.decimal()} {@sum.text()} {@sum_of_squares.text()}" }
+
+  fn read(text: Str) -> Summary? { Summary.parse(text) }
+}
+
+// Reads a summary's text, with any count and any two totals. Returns none for anything else.
+pub fn Summary.parse(text: Str) -> Summary? {
+  (count, totals) = text.cut(' ')
+  (sum, sum_of_squares) = (try totals).cut(' ')
+  Summary {
+    count: try parse_count(count),
+    sum: try Total.parse(sum),
+    sum_of_squares: try Total.parse(try sum_of_squares),
+  }
+}
+
+// `Integer.parse_decimal` would take a plus sign, and by default it limits the number of digits.
+fn parse_count(text: Str) -> Integer? {
+  digits = text.trim_prefix("-")
+  size = try Nat.parse_decimal(digits, max_digits: digits.size)
+  Integer.from_sign_and_magnitude(text.starts_with("-"), size)
 }

@@ -1,3 +1,5 @@
+import bytes { Bytes }
+import json { Json }
 import random
 import ./samples { Sample }
 
@@ -56,6 +58,7 @@ test "any order and grouping gives an equal summary" (changes: List<Change>, see
   }
 
   expect groups[0] == summary_after(changes)
+  expect "{groups[0]}" == "{summary_after(changes)}"
 }
 
 test "subtracting a summary removes each of its values" (start: List<Change>, values: List<F64>) {
@@ -86,4 +89,85 @@ test "the count has no limit" {
   expect summary.count == Integer.from_int(1).shl(65) and summary.count.to_int() is none
   summary.subtract_summary(summary)
   expect summary == Summary.new()
+}
+
+fn parsed(text: Str) -> Summary { Summary.parse(text) else panic("this test's text is valid") }
+
+test "a summary's text is the same in every version" {
+  (summary, text) = each(
+    (Summary.new(), "0 0x0 0x0"),
+    (Summary.of([1.0, 3.0]), "2 0x4 0xa"),
+    (Summary.of([1.0, infinity]), "2 inf inf"),
+    (summary_after([:remove(5.0)]), "-1 -0x5 -0x19"),
+    (summary_after([:add(1.0), :add(1.0), :add(1.0), :remove(10.0)]), "2 -0x7 -0x61"),
+    (doubled_64_times(), "36893488147419103232 0x40000000000000000 0xa0000000000000000"),
+  )
+
+  expect "{summary}" == text
+  expect Summary.parse(text) == summary
+  expect json.encode(Report { summary }) == "\{\"summary\":\"{text}\"}"
+}
+
+test "any count is read with any two totals, and spare zeros aren't written" {
+  (text, written) = each(
+    ("02 0x04 0xA", "2 0x4 0xa"),
+    ("-00 -0x0 0x0.0", "0 0x0 0x0"),
+    ("-007 nan -inf", "-7 nan -inf"),
+    ("0 0x1.8 -0x1", "0 0x1.8 -0x1"),
+  )
+
+  expect Summary.parse(text) == parsed(written)
+  expect "{parsed(text)}" == written
+}
+
+data Report is Json, Bytes { summary: Summary }
+data RawReport is Json, Bytes { summary: Text }
+
+fn expect_to_read_back(summary: Summary) {
+  report = Report { summary }
+  expect Summary.parse("{summary}") == summary
+  expect json.try_decode<Report>(json.encode(report)) == report
+  expect bytes.try_decode<Report>(bytes.encode(report)) == report
+  expect bytes.try_decode<RawReport>(bytes.encode(report))?.summary == "{summary}"
+}
+
+test "a summary can be sent as text, JSON or bytes" (changes: List<Change>) {
+  expect_to_read_back(summary_after(changes))
+}
+
+test "a count reads back however many digits it has" {
+  text = "{each("", "-")}{"9".repeat(big.max_decimal_digits + 1)} 0x1 0x1"
+  expect "{parsed(text)}" == text
+  expect_to_read_back(parsed(text))
+}
+
+test "text, JSON and bytes refuse what isn't a summary's" {
+  text = each(
+    "",
+    "2",
+    "2 0x4",
+    "2 0x4 ",
+    "+2 0x4 0xa",
+    "2.0 0x4 0xa",
+    "2 4 10",
+    "2 0x4 0xa 0x0",
+    "2 0x4 0xa ",
+    " 2 0x4 0xa",
+    " 0x4 0xa",
+    "- 0x4 0xa",
+    "--2 0x4 0xa",
+    "-+2 0x4 0xa",
+    "0x2 0x4 0xa",
+    "1_0 0x4 0xa",
+    "2  0x4 0xa",
+    "2 0x4  0xa",
+    "2\t0x4\t0xa",
+    "2 0x4 0xa\n",
+    "٢ 0x4 0xa",
+  )
+
+  raw = RawReport { summary: text }
+  expect Summary.parse(text) is none
+  expect json.try_decode<Report>(json.encode(raw)) is none
+  expect bytes.try_decode<Report>(bytes.encode(raw)) is none
 }
