@@ -7,7 +7,7 @@ must not panic
 
 part proofs/exactsum
 
-import big { Nat, power }
+import big { Integer, Nat, power }
 import ./accumulator { Accumulator, piece_bits }
 import ./bins
 import ./floats { Kind, binary_point, parts_of, smallest_float_position }
@@ -33,13 +33,21 @@ Underflow is Shown {
 }
 
 // The result that was asked for has no value.
-pub type Undefined = division_by_zero | negative_root
+pub type Undefined =
+  | division_by_zero
+  | negative_root
+  | count_below_one
+  | count_below_two
+  | negative_variance
 
 Undefined is Shown {
   fn text(self) -> Text {
     match self {
       :division_by_zero => "the quotient is undefined, since the divisor is zero"
       :negative_root => "the square root is undefined, since the total is below zero"
+      :count_below_one => "the figure is undefined, since the count is below 1"
+      :count_below_two => "a sample's figure is undefined, since the count is below 2"
+      :negative_variance => "the figure is undefined, since the exact variance is negative"
     }
   }
 }
@@ -245,6 +253,9 @@ pub fn Total.subtract_total(edit self, other: Total) {
 // Returns false if any term was an infinity or a NaN. A finite total may still be too large to
 // round.
 pub fn Total.is_finite(self) -> Bool { @kind == :finite }
+
+// Returns a finite total's exact value, in units.
+internal fn Total.to_integer(self) -> Integer { @finite_part.to_integer() }
 
 // Returns the total as a float, rounded once. By default that's the nearest float. `:floor` and
 // `:ceiling` give a lower and an upper bound, while `:down` and `:up` go toward and away from zero.

@@ -1,7 +1,9 @@
 // A series' count, sum and sum of squares, from which its mean and spread follow exactly.
 
 import big { Integer, Nat }
-import ./exactsum { Total }
+import ./exactsum { Overflow, Total, Undefined }
+import ./floats { binary_point }
+import ./ratios
 
 // The count has no limit, and is negative if more values were removed than added.
 // `count.to_int()` gives it as an Int, or none if it doesn't fit.
@@ -57,6 +59,72 @@ pub fn Summary.subtract_summary(edit self, other: Summary) {
   @count = @count.sub(other.count)
   @sum.subtract_total(other.sum)
   @sum_of_squares.subtract_total(other.sum_of_squares)
+}
+
+// Returns the sum divided by the count, rounded once, or the sum's infinity or NaN. It's undefined
+// if the count is below 1.
+pub fn Summary.mean(self, direction: Round = :half_even) -> F64 fails Overflow | Undefined {
+  if @count.sign() <= 0 { fail Undefined.count_below_one }
+  if not @sum.is_finite() { return @sum.round() }
+  ratios.round_quotient(@sum.to_integer(), @count.magnitude, direction)
+}
+
+// Returns (Q - S²/n) / n, rounded once, for the count n, the sum S and the sum of squares Q.
+//
+// It's undefined if n is below 1, or else NaN if S or Q isn't finite. It's also undefined if the
+// exact variance is negative, as it can be after removing a value that was never added.
+pub fn Summary.population_variance(self, direction: Round = :half_even) -> F64
+    fails Overflow | Undefined {
+  @variance(:population, direction)
+}
+
+// The same as `population_variance`, but it divides by n - 1, and is undefined if n is below 2.
+pub fn Summary.sample_variance(self, direction: Round = :half_even) -> F64
+    fails Overflow | Undefined {
+  @variance(:sample, direction)
+}
+
+// Returns the root of the exact population variance, rounded once. It's NaN or undefined when that
+// is.
+pub fn Summary.population_deviation(self, direction: Round = :half_even) -> F64
+    fails Overflow | Undefined {
+  @deviation(:population, direction)
+}
+
+// Returns the root of the exact sample variance, rounded once. It's NaN or undefined when that is.
+pub fn Summary.sample_deviation(self, direction: Round = :half_even) -> F64
+    fails Overflow | Undefined {
+  @deviation(:sample, direction)
+}
+
+// Whether the values are all that there are, or a sample of them. A variance is divided by the
+// count less the `correction`.
+table Basis  | correction: Int | too_few: Undefined {
+  population | 0               | :count_below_one
+  sample     | 1               | :count_below_two
+}
+
+fn Summary.variance(self, basis: Basis, direction: Round) -> F64 fails Overflow | Undefined {
+  (numerator, denominator) = @exact_variance(basis) else return F64.nan()
+  ratios.round_quotient(numerator.to_integer(), denominator.shl(binary_point), direction)
+}
+
+fn Summary.deviation(self, basis: Basis, direction: Round) -> F64 fails Overflow | Undefined {
+  (numerator, denominator) = @exact_variance(basis) else return F64.nan()
+  ratios.round_root(numerator, denominator, direction)
+}
+
+// Returns a fraction in squared units, or none if either total isn't finite. Both of its sides are
+// multiplied by n, so that they're whole: the fraction is (nQ - S²) / (n * divisor).
+fn Summary.exact_variance(self, basis: Basis) -> (Nat, Nat)? fails Undefined {
+  divisor = @count.sub_int(basis.correction)
+  if divisor.sign() <= 0 { fail basis.too_few }
+  if not @sum.is_finite() or not @sum_of_squares.is_finite() { return none }
+
+  sum = @sum.to_integer()
+  numerator = @count.mul(@sum_of_squares.to_integer()).shl(binary_point).sub(sum.mul(sum))
+  if numerator.negative { fail Undefined.negative_variance }
+  (numerator.magnitude, @count.mul(divisor).magnitude)
 }
 
 // A summary prints as its three parts, as in "2 0x4 0xa". Equal summaries have the same text, and

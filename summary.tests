@@ -1,6 +1,7 @@
 import bytes { Bytes }
 import json { Json }
 import random
+import ./model { quotient_bits, root_bits, units_of }
 import ./samples { Sample }
 
 const infinity = F64.infinity()
@@ -170,4 +171,182 @@ test "text, JSON and bytes refuse what isn't a summary's" {
   expect Summary.parse(text) is none
   expect json.try_decode<Report>(json.encode(raw)) is none
   expect bytes.try_decode<Report>(bytes.encode(raw)) is none
+}
+
+type Figure = mean | population_variance | sample_variance | population_deviation | sample_deviation
+
+const spreads = Figure.all.filter(figure => figure != :mean)
+
+fn Summary.figure(self, figure: Figure, direction: Round) -> F64 {
+  match figure {
+    :mean => @mean(direction)
+    :population_variance => @population_variance(direction)
+    :sample_variance => @sample_variance(direction)
+    :population_deviation => @population_deviation(direction)
+    :sample_deviation => @sample_deviation(direction)
+  }
+}
+
+type Outcome = bits(u64) | overflow(F64) | undefined(Undefined)
+
+fn Summary.outcome(self, figure: Figure, direction: Round = :half_even) -> Outcome {
+  x = @figure(figure, direction) catch e {
+    return match e {
+      Overflow(overflow) => :overflow(overflow.substitute)
+      Undefined(reason) => :undefined(reason)
+    }
+  }
+
+  :bits(x.bits())
+}
+
+fn float(x: F64) -> Outcome { :bits(x.bits()) }
+
+// Works a figure out from each value's distance to the mean, and so without a sum of squares.
+fn model_bits(added: [F64], removed: [F64], figure: Figure, direction: Round) -> u64? {
+  n = added.size - removed.size
+  divisor = if figure is :sample_variance | :sample_deviation { n - 1 } else { n }
+  if divisor < 1 {
+    fail if divisor == n { Undefined.count_below_one } else { :count_below_two }
+  }
+
+  weighted = added.map(x => (units_of(x), 1)) + removed.map(x => (units_of(x), -1))
+  var sum = Integer.from_int(0), squares = Integer.from_int(0)
+  for (x, weight) in weighted { sum = sum.add(x.mul_int(weight)) }
+  if figure == :mean { return quotient_bits(sum, Integer.from_int(n), direction) }
+
+  // Each distance is n times too large, which keeps it whole.
+  for (x, weight) in weighted {
+    squares = squares.add(x.mul_int(n).sub(sum).pow(2).mul_int(weight))
+  }
+
+  if squares.negative { fail Undefined.negative_variance }
+  denominator = Integer.from_int(n * n * divisor)
+  if figure is :population_variance | :sample_variance {
+    quotient_bits(squares, denominator.shl(2148), direction)
+  } else {
+    root_bits(squares, denominator, direction)
+  }
+}
+
+test "each figure is what the model says" (
+  a: List<Sample>,
+  b: List<Sample>,
+  removals: u8,
+  direction: Round,
+) {
+  (added, removed) = (a.map(x => x.float()), b.first_items(removals % 3).map(x => x.float()))
+  summary = summary_after(removed.map(x => Change.remove(x)) + added.map(x => Change.add(x)))
+  for figure in Figure.all {
+    expected = model_bits(added, removed, figure, direction) catch reason {
+      expect summary.outcome(figure, direction) == :undefined(reason)
+      continue
+    }
+
+    bits: u64? = summary.figure(figure, direction).bits() catch Overflow(_) { none }
+    expect bits == expected
+  }
+}
+
+test "large values that are close together keep their spread" {
+  var summary = Summary.of([1000000003.0, 1000000002.0])
+  summary.merge(parsed("{Summary.of([1000000001.0])}"))
+  expect "{summary}" == "3 0xb2d05e06 0x29a2241dc16d780e"
+  expect summary.mean() == 1000000002.0
+  expect summary.sample_variance() == 1.0 and summary.sample_deviation() == 1.0
+  expect summary.population_variance() == 0.6666666666666666
+  expect summary.population_variance(:ceiling) == 0.6666666666666667
+  expect summary.population_deviation() == 0.816496580927726
+  expect summary.population_deviation(:floor) == 0.8164965809277259
+}
+
+test "equal values have that mean, and no spread" {
+  (summary, direction) = (Summary.of([0.1, 0.1, 0.1]), each(Round.all))
+  expect summary.mean(direction) == 0.1
+  expect summary.outcome(each(spreads), direction) == float(0.0)
+}
+
+test "a figure only overflows if it's too large itself" {
+  expect Summary.of([1e308, 1e308]).mean() == 1e308
+
+  summary = Summary.of([1e308, -1e308])
+  variance = each(Figure.population_variance, Figure.sample_variance)
+  expect summary.outcome(:mean) == float(0.0)
+  expect summary.outcome(variance) == :overflow(infinity)
+  expect summary.outcome(variance, :floor) == :overflow(F64.max_value())
+  expect summary.population_deviation() == 1e308
+  expect summary.sample_deviation() == 1.4142135623730951e308
+}
+
+test "a mean overflows if removals leave it too large" {
+  summary = summary_after([:add(-1e308), :add(-1e308), :remove(0.0)])
+  expect summary.outcome(:mean) == :overflow(-infinity)
+  expect summary.outcome(:mean, :ceiling) == :overflow(-F64.max_value())
+}
+
+test "figures below the smallest float are rounded once" {
+  summary = Summary.of([0.0, -5e-324])
+  expect summary.mean().bits() == (-0.0).bits()
+  expect summary.mean(:floor) == -5e-324
+  expect summary.population_variance().bits() == 0
+  expect summary.population_variance(:ceiling) == 5e-324
+  expect summary.population_deviation().bits() == 0
+  expect summary.population_deviation(:half_up) == 5e-324
+  expect summary.sample_deviation() == 5e-324
+}
+
+test "a count below 1 has no figures, whatever the totals are" {
+  summary = each(Summary.new(), summary_after([:remove(5.0)]), parsed("0 nan inf"))
+  for figure in Figure.all {
+    is_sample = figure is :sample_variance | :sample_deviation
+    expect summary.outcome(figure)
+      == :undefined(if is_sample { :count_below_two } else { :count_below_one })
+  }
+}
+
+test "one value has the population's figures, but not a sample's" {
+  (x, spread) = each((7.0, 0.0), (F64.nan(), F64.nan()))
+  summary = Summary.of([x])
+  expect summary.outcome(:mean) == float(x)
+  expect summary.outcome(:population_variance) == float(spread)
+  expect summary.outcome(:population_deviation) == float(spread)
+  expect summary.sample_variance() fails Undefined.count_below_two
+  expect summary.sample_deviation() fails Undefined.count_below_two
+}
+
+test "a negative variance is undefined, however small it is" {
+  (text, mean) = each(("2 -0x7 -0x61", -3.5), ("2 0x0.{"0".repeat(536)}1 0x0", 0.0))
+  expect parsed(text).mean() == mean
+  expect parsed(text).outcome(each(spreads)) == :undefined(:negative_variance)
+}
+
+test "the mean only depends on the sum, and the spread is NaN unless both totals are finite" {
+  (text, mean) = each(
+    ("2 inf inf", infinity),
+    ("2 -inf 0x1", -infinity),
+    ("2 nan -0x1", F64.nan()),
+    ("2 0x4 inf", 2.0),
+    ("2 0x4 -inf", 2.0),
+    ("2 0x4 nan", 2.0),
+  )
+
+  expect parsed(text).outcome(:mean) == float(mean)
+  expect parsed(text).outcome(each(spreads)) == float(F64.nan())
+}
+
+test "a count too large for an Int is still exact in the figures" {
+  summary = doubled_64_times()
+  expect summary.mean() == 2.0 and summary.population_variance() == 1.0
+  expect summary.sample_variance() == 1.0
+  expect summary.sample_variance(:ceiling) == 1.0000000000000002
+}
+
+test "an undefined figure says why" {
+  (reason, words) = each(
+    (Undefined.count_below_one, "the count is below 1"),
+    (Undefined.count_below_two, "the count is below 2"),
+    (Undefined.negative_variance, "the exact variance is negative"),
+  )
+
+  expect "{reason}".ends_with("undefined, since {words}")
 }
