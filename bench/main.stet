@@ -1,6 +1,6 @@
 // Times the package beside a plain float loop and the standard library's exact sums.
 
-import exactsum { Total }
+import exactsum { Summary, Total }
 import math
 import random
 import extra/timing
@@ -29,6 +29,12 @@ fn one_product_at_a_time(xs: [F64], ys: [F64]) -> F64 {
   total.round()
 }
 
+fn summary_one_by_one(xs: [F64]) -> F64 {
+  var summary = Summary.new()
+  for x in xs { summary.add(x) }
+  summary.sample_deviation()
+}
+
 fn main() {
   for count in [10, 1000, 2000, 10_000, 10_000_000] {
     for spread in [1, 900] {
@@ -41,6 +47,8 @@ fn main() {
         bench.time("dot", lists, ((xs, ys)) => exactsum.dot(xs, ys))
         bench.time("Total.add_product", lists, ((xs, ys)) => one_product_at_a_time(xs, ys))
         bench.time("math.exact_dot", lists, ((xs, ys)) => math.exact_dot(xs, ys))
+        bench.time("Summary.of", lists, ((xs, _)) => Summary.of(xs).sample_deviation())
+        bench.time("Summary.add", lists, ((xs, _)) => summary_one_by_one(xs))
       })
 
       Console.print("{count.with_commas()} terms, with a spread of {spread}\n{report.text()}")

@@ -1,7 +1,7 @@
 // Runs millions of terms through the built list calls, and compares them with the calls that take
 // one term at a time.
 
-import exactsum { Total }
+import exactsum { Summary, Total }
 import random
 
 const count = 3_000_000
@@ -13,14 +13,15 @@ fn terms(seed: Int, lowest: Int, spread: Int) -> List<F64> {
 }
 
 fn lists_agree(left: [F64], right: [F64]) -> Bool {
-  var sum = Total.new(), products = Total.new(), dot = Total.new()
+  var sum = Total.new(), products = Total.new(), dot = Total.new(), summary = Summary.new()
   for at, term in left {
     sum.add(term)
     products.add_product(term, right[at])
+    summary.add(term)
   }
 
   dot.add_dot(left, right)
-  Total.of(left) == sum and dot == products
+  Total.of(left) == sum and dot == products and Summary.of(left) == summary
 }
 
 fn main() -> u8 {
