@@ -255,7 +255,11 @@ pub fn Total.subtract_total(edit self, other: Total) {
 pub fn Total.is_finite(self) -> Bool { @kind == :finite }
 
 // Returns a finite total's exact value, in units.
-internal fn Total.to_integer(self) -> Integer { @finite_part.to_integer() }
+internal fn Total.to_integer(self) -> Integer {
+  claim result.value() == @units()
+
+  @finite_part.to_integer()
+}
 
 // Returns the total as a float, rounded once. By default that's the nearest float. `:floor` and
 // `:ceiling` give a lower and an upper bound, while `:down` and `:up` go toward and away from zero.
@@ -283,6 +287,12 @@ pub fn Total.round(self, direction: Round = :half_even) -> F64 fails Overflow {
 // Infinities and NaNs divide as floats do, except that a finite total over an infinity is +0.0.
 pub fn Total.divided_by(self, divisor: Total, direction: Round = :half_even) -> F64
     fails Overflow | Undefined {
+  spec answer = meaning.quotient_of(@kind, @units(), divisor.kind, divisor.units())
+  claim never panics
+  claim if succeeds { answer.rounds_to(direction, result) }
+  claim if fails Overflow { substitute } { answer.overflows_to(direction, substitute) }
+  claim if fails Undefined(reason) { answer.is_undefined_by(reason) }
+
   denominator = divisor.finite_part.to_integer()
   if divisor.is_finite() and denominator.is_zero() { fail Undefined.division_by_zero }
 
@@ -306,6 +316,12 @@ pub fn Total.divided_by(self, divisor: Total, direction: Round = :half_even) -> 
 
 // Returns the total's square root, rounded once. It's undefined if the total is below zero.
 pub fn Total.sqrt(self, direction: Round = :half_even) -> F64 fails Overflow | Undefined {
+  spec answer = meaning.root_of(@kind, @units())
+  claim never panics
+  claim if succeeds { answer.rounds_to(direction, result) }
+  claim if fails Overflow { substitute } { answer.overflows_to(direction, substitute) }
+  claim if fails Undefined(reason) { answer.is_undefined_by(reason) }
+
   match @kind {
     :finite => {
       units = @finite_part.to_integer()

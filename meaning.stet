@@ -1,7 +1,8 @@
 // What floats are worth and what rounding means, for claims. This is written from IEEE 754, and
-// shares only the names of the kinds with the code that it judges.
+// shares only the names of the kinds and failures with the code that it judges.
 
 import big { power }
+import ./exactsum { Undefined }
 import ./floats { Kind }
 
 // What a float with no sign is worth, in steps of 2^-1074. Exponents have no limit here, so the
@@ -80,6 +81,104 @@ pub spec fn rounds_to(units: Int, direction: Round, x: F64) -> Bool {
     and has_minus(x) == (units < 0)
     and reaches(units, direction, size_bits(x))
     and not reaches(units, direction, size_bits(x) + 1)
+}
+
+// A number of units that needn't be whole: a numerator over a denominator, or the square root of
+// that.
+pub spec data Real { numerator: Int, denominator: Int, is_root: Bool }
+
+pub spec fn ratio(numerator: Int, denominator: Int) -> Real {
+  Real { numerator, denominator, is_root: false }
+}
+
+pub spec fn root(numerator: Int, denominator: Int) -> Real {
+  Real { numerator, denominator, is_root: true }
+}
+
+// Returns a number that has the sign of this one's size minus `halves` half units. The denominator
+// has to be positive.
+pub spec fn Real.excess(self, halves: Int) -> Int {
+  size = max(@numerator, -@numerator)
+  if @is_root {
+    4 * size - halves * halves * @denominator
+  } else {
+    2 * size - halves * @denominator
+  }
+}
+
+// This is `reaches`, for a number that needn't be whole.
+pub spec fn Real.reaches(self, direction: Round, bits: Int) -> Bool {
+  if bits <= 0 { return true }
+  (inner, outer) = (units_of_bits(bits - 1), units_of_bits(bits))
+  (past_inner, past_middle, past_outer) =
+    (@excess(2 * inner), @excess(inner + outer), @excess(2 * outer))
+  match direction {
+    :up => past_inner > 0
+    :down => past_outer >= 0
+    :ceiling => if @numerator < 0 { past_outer >= 0 } else { past_inner > 0 }
+    :floor => if @numerator < 0 { past_inner > 0 } else { past_outer >= 0 }
+    :half_up => past_middle >= 0
+    :half_down => past_middle > 0
+    :half_even => past_middle > 0 or past_middle == 0 and bits % 2 == 0
+  }
+}
+
+pub spec fn Real.rounds_to(self, direction: Round, x: F64) -> Bool {
+  size_bits(x) < infinity_bits
+    and has_minus(x) == (@numerator < 0)
+    and @reaches(direction, size_bits(x))
+    and not @reaches(direction, size_bits(x) + 1)
+}
+
+pub spec fn Real.overflows_to(self, direction: Round, substitute: F64) -> Bool {
+  @reaches(direction, infinity_bits)
+    and identical(substitute, substitute_for(@numerator, direction))
+}
+
+// What a quotient, a root or a summary's figure should be. A call can end in three ways, and no
+// answer allows more than one of them.
+pub spec type Answer = number(Real) | not_finite(Kind) | undefined(Undefined)
+
+pub spec fn Answer.rounds_to(self, direction: Round, x: F64) -> Bool {
+  match self {
+    :number(exact) => exact.rounds_to(direction, x)
+    :not_finite(kind) => kind_of(x) == kind
+    :undefined(_) => false
+  }
+}
+
+pub spec fn Answer.overflows_to(self, direction: Round, substitute: F64) -> Bool {
+  self is :number(exact) and exact.overflows_to(direction, substitute)
+}
+
+pub spec fn Answer.is_undefined_by(self, reason: Undefined) -> Bool {
+  self is :undefined(expected) and expected == reason
+}
+
+// A total's units only count if its kind is `:finite`.
+pub spec fn quotient_of(kind: Kind, units: Int, divisor_kind: Kind, divisor: Int) -> Answer {
+  if divisor_kind == :finite and divisor == 0 { return :undefined(:division_by_zero) }
+  if kind == :nan or divisor_kind == :nan { return :not_finite(:nan) }
+  if divisor_kind != :finite {
+    return if kind == :finite { :number(ratio(0, 1)) } else { :not_finite(:nan) }
+  }
+
+  if kind != :finite {
+    return :not_finite(
+      if (kind == :infinity) == (divisor > 0) { :infinity } else { :negative_infinity }
+    )
+  }
+
+  scaled = units * power(2, 2148)
+  :number(if divisor > 0 { ratio(scaled, divisor) } else { ratio(-scaled, -divisor) })
+}
+
+pub spec fn root_of(kind: Kind, units: Int) -> Answer {
+  if kind == :negative_infinity or kind == :finite and units < 0 {
+    return :undefined(:negative_root)
+  }
+
+  if kind == :finite { :number(root(units * power(2, 2148), 1)) } else { :not_finite(kind) }
 }
 
 // What a list of finite floats is worth, in units.

@@ -3,7 +3,10 @@
 // Rounding only depends on a number's leading digits, and on whether any others follow them. So
 // only those are worked out, which takes linear time however large the operands are.
 
-import big { Integer, Nat }
+part proofs/ratios
+
+import big { Integer, Nat, power }
+import ./meaning { Real, ratio, reaches, root, units_of_bits }
 import ./rounding { Overflow }
 
 // A float has 53 digits, and one more says whether the rest is under half of its last place.
@@ -12,25 +15,55 @@ const min_digits = 54
 // Rounds numerator / denominator units.
 pub fn round_quotient(numerator: Integer, denominator: Nat, direction: Round) -> F64
     fails Overflow {
+  proved require denominator.value() > 0
+
+  spec exact = ratio(numerator.value(), denominator.value())
+  claim never panics
+  claim if succeeds { exact.rounds_to(direction, result) }
+  claim if fails Overflow { substitute } { exact.overflows_to(direction, substitute) }
+
   place = max(numerator.magnitude.bit_length() - denominator.bit_length() - min_digits, 1)
+  proof quotient_size(numerator.magnitude.value(), denominator.value(), place, min_digits)
   (digits, is_exact) = divide(numerator.magnitude, denominator, place)
   size = stand_in(digits, is_exact, place)
+  proof digits_of_ratio(exact, digits, is_exact, power(2, place))
+  proof stand_in_rounds_alike(exact, digits, is_exact, place, size.value(), direction)
   rounding.to_float(Integer.from_sign_and_magnitude(numerator.negative, size), direction)
 }
 
 // Rounds the square root of numerator / denominator, which is in squared units.
 pub fn round_root(numerator: Nat, denominator: Nat, direction: Round) -> F64 fails Overflow {
+  proved require denominator.value() > 0
+
+  spec exact = root(numerator.value(), denominator.value())
+  claim never panics
+  claim if succeeds { exact.rounds_to(direction, result) }
+  claim if fails Overflow { substitute } { exact.overflows_to(direction, substitute) }
+
   place = max((numerator.bit_length() - denominator.bit_length()) / 2 - min_digits, 1)
-  (square, is_exact) = divide(numerator, denominator, 2 * place)
+  proof quotient_size(numerator.value(), denominator.value(), 2 * place, 2 * min_digits)
+  (square, divides_evenly) = divide(numerator, denominator, 2 * place)
   digits = whole_root(square)
-  size = stand_in(digits, is_exact and digits * digits == square, place)
+  is_exact = divides_evenly and digits * digits == square
+  size = stand_in(digits, is_exact, place)
+  proof big.exponents_add(2, place, place)
+  proof digits_of_root(exact, square, divides_evenly, digits, power(2, place))
+  proof stand_in_rounds_alike(exact, digits, is_exact, place, size.value(), direction)
   rounding.to_float(size.to_integer(), direction)
 }
 
 // Returns the square root, rounded down. `Nat.sqrt` isn't proved, and `isqrt` stops at 64 bits.
 fn whole_root(square: i128) -> i128 {
+  proved require 0 <= square < 1 << (2 * min_digits + 2)
+
+  claim 0 <= result < 1 << (min_digits + 1)
+  claim result * result <= square < (result + 1) * (result + 1)
+
   var low: i128 = 0, high: i128 = 1 << (min_digits + 1)
   while high - low > 1 {
+    invariant 0 <= low < high <= 1 << (min_digits + 1) and low * low <= square < high * high
+    decreases high - low
+
     middle = (low + high) / 2
     if middle * middle <= square { low = middle } else { high = middle }
   }
@@ -40,6 +73,11 @@ fn whole_root(square: i128) -> i128 {
 
 // Returns the quotient's digits from `place` up, and whether they're all that it has.
 fn divide(numerator: Nat, denominator: Nat, place: Size) -> (i128, Bool) {
+  spec step = denominator.value() * power(2, place)
+  proved require denominator.value() > 0, numerator.value() / step < 1 << 127
+
+  claim result.0 == numerator.value() / step and result.1 == (numerator.value() % step == 0)
+
   division = numerator.long_div_rem(denominator.shl(place)) else panic("the denominator isn't zero")
   digits = division.quotient.to_integer().to_i128() else panic("only a few digits are asked for")
   (digits, division.remainder.is_zero())
@@ -48,5 +86,9 @@ fn divide(numerator: Nat, denominator: Nat, place: Size) -> (i128, Bool) {
 // Returns a whole number of units that rounds as the exact number does. It has the same digits from
 // `place` up, and below them a single one stands for any that were dropped.
 fn stand_in(digits: i128, is_exact: Bool, place: Size) -> Nat {
+  proved require 0 <= digits < 1 << 63, place > 0
+
+  claim result.value() == (2 * digits + Int(not is_exact)) * power(2, place - 1)
+
   Nat.from_u64(u64(2 * digits + Int(not is_exact))).shl(place - 1)
 }

@@ -26,7 +26,7 @@ proof fn significand_fits(size: Int, length: Int, scale: Int) {
   big.power_of_two_is_monotonic(length, scale + 1074 + 53)
 }
 
-proof fn worth_of_fields(scale: Int, significand: Int) {
+pub proof fn worth_of_fields(scale: Int, significand: Int) {
   require scale >= 0, 0 <= significand <= 1 << 53, scale == 0 or significand >= 1 << 52
 
   claim units_of_bits(scale * (1 << 52) + significand) == significand * power(2, scale + 1074)
