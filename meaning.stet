@@ -181,6 +181,89 @@ pub spec fn root_of(kind: Kind, units: Int) -> Answer {
   if kind == :finite { :number(root(units * power(2, 2148), 1)) } else { :not_finite(kind) }
 }
 
+// A summary's count, and the kind and units of its sum and of its sum of squares.
+pub spec data Series { count: Int, sum_kind: Kind, sum: Int, squares_kind: Kind, squares: Int }
+
+pub spec fn empty_series() -> Series {
+  Series { count: 0, sum_kind: :finite, sum: 0, squares_kind: :finite, squares: 0 }
+}
+
+pub spec fn series_of_one(x: F64) -> Series {
+  Series {
+    count: 1,
+    sum_kind: kind_of(x),
+    sum: units_of(x),
+    squares_kind: kind_of_product(x, x),
+    squares: steps_of(x) * steps_of(x),
+  }
+}
+
+pub spec fn series_of(values: [F64]) -> Series {
+  Series {
+    count: values.size,
+    sum_kind: kind_of_terms(values),
+    sum: units_of_sum(values),
+    squares_kind: kind_of_dot(values, values),
+    squares: units_of_dot(values, values),
+  }
+}
+
+pub spec fn Series.plus(self, other: Series) -> Series {
+  Series {
+    count: @count + other.count,
+    sum_kind: kind_of_sum([@sum_kind, other.sum_kind]),
+    sum: @sum + other.sum,
+    squares_kind: kind_of_sum([@squares_kind, other.squares_kind]),
+    squares: @squares + other.squares,
+  }
+}
+
+pub spec fn Series.negated(self) -> Series {
+  Series {
+    count: -@count,
+    sum_kind: @sum_kind.negated(),
+    sum: -@sum,
+    squares_kind: @squares_kind.negated(),
+    squares: -@squares,
+  }
+}
+
+// The units of a total that isn't finite don't count.
+pub spec fn Series.is_same_as(self, other: Series) -> Bool {
+  @count == other.count
+    and @sum_kind == other.sum_kind
+    and (@sum_kind != :finite or @sum == other.sum)
+    and @squares_kind == other.squares_kind
+    and (@squares_kind != :finite or @squares == other.squares)
+}
+
+pub spec fn Series.mean(self) -> Answer {
+  if @count < 1 { return :undefined(:count_below_one) }
+  if @sum_kind == :finite { :number(ratio(@sum, @count)) } else { :not_finite(@sum_kind) }
+}
+
+// Q - S²/n, divided by n, or by n - 1 for a sample. It's in squared units, as `sum * sum` is, and a
+// unit is 2^2148 of those.
+pub spec fn Series.spread(self, is_sample: Bool) -> Answer {
+  if is_sample and @count < 2 { return :undefined(:count_below_two) }
+  if @count < 1 { return :undefined(:count_below_one) }
+  if @sum_kind != :finite or @squares_kind != :finite { return :not_finite(:nan) }
+
+  numerator = @count * @squares * power(2, 2148) - @sum * @sum
+  if numerator < 0 { return :undefined(:negative_variance) }
+  :number(ratio(numerator, @count * (if is_sample { @count - 1 } else { @count })))
+}
+
+pub spec fn Series.variance(self, is_sample: Bool) -> Answer {
+  :number(exact) = @spread(is_sample) else return @spread(is_sample)
+  :number(ratio(exact.numerator, exact.denominator * power(2, 2148)))
+}
+
+pub spec fn Series.deviation(self, is_sample: Bool) -> Answer {
+  :number(exact) = @spread(is_sample) else return @spread(is_sample)
+  :number(root(exact.numerator, exact.denominator))
+}
+
 // What a list of finite floats is worth, in units.
 pub spec fn units_of_sum(terms: [F64]) -> Int { terms.sum(x => units_of(x)) }
 

@@ -3,6 +3,7 @@
 import big { Integer, Nat }
 import ./exactsum { Overflow, Total, Undefined }
 import ./floats { binary_point }
+import ./meaning { Series, ratio, series_of, series_of_one }
 import ./ratios
 
 // The count has no limit, and is negative if more values were removed than added.
@@ -16,18 +17,37 @@ pub type Summary {
 // Summaries are equal when all three parts are.
 Summary is Equal
 
+internal spec fn Summary.series(self) -> Series {
+  Series {
+    count: @count.value(),
+    sum_kind: @sum.which_kind(),
+    sum: @sum.units(),
+    squares_kind: @sum_of_squares.which_kind(),
+    squares: @sum_of_squares.units(),
+  }
+}
+
 // Returns the summary of no values.
 pub fn Summary.new() -> Summary {
+  claim never panics
+  claim result.series().is_same_as(meaning.empty_series())
+
   Summary { count: Integer.from_int(0), sum: Total.new(), sum_of_squares: Total.new() }
 }
 
 pub fn Summary.of(values: [F64]) -> Summary {
+  claim never panics
+  claim result.series().is_same_as(series_of(values))
+
   var summary = Summary.new()
   summary.add_all(values)
   summary
 }
 
 pub fn Summary.add(edit self, x: F64) {
+  claim never panics
+  claim @series().is_same_as((old self).series().plus(series_of_one(x)))
+
   @count = @count.add_int(1)
   @sum.add(x)
   @sum_of_squares.add_product(x, x)
@@ -35,6 +55,9 @@ pub fn Summary.add(edit self, x: F64) {
 
 // Adds each value. On a long list that's faster than calling `add`.
 pub fn Summary.add_all(edit self, values: [F64]) {
+  claim never panics
+  claim @series().is_same_as((old self).series().plus(series_of(values)))
+
   @count = @count.add_int(values.size)
   @sum.add_all(values)
   @sum_of_squares.add_dot(values, values)
@@ -42,6 +65,9 @@ pub fn Summary.add_all(edit self, values: [F64]) {
 
 // Subtracts one, the value and its square. The value needn't have been added yet.
 pub fn Summary.remove(edit self, x: F64) {
+  claim never panics
+  claim @series().is_same_as((old self).series().plus(series_of_one(x).negated()))
+
   @count = @count.sub_int(1)
   @sum.subtract(x)
   @sum_of_squares.subtract_product(x, x)
@@ -49,6 +75,9 @@ pub fn Summary.remove(edit self, x: F64) {
 
 // Adds all of another summary's values.
 pub fn Summary.merge(edit self, other: Summary) {
+  claim never panics
+  claim @series().is_same_as((old self).series().plus(other.series()))
+
   @count = @count.add(other.count)
   @sum.merge(other.sum)
   @sum_of_squares.merge(other.sum_of_squares)
@@ -56,6 +85,9 @@ pub fn Summary.merge(edit self, other: Summary) {
 
 // Removes all of another summary's values.
 pub fn Summary.subtract_summary(edit self, other: Summary) {
+  claim never panics
+  claim @series().is_same_as((old self).series().plus(other.series().negated()))
+
   @count = @count.sub(other.count)
   @sum.subtract_total(other.sum)
   @sum_of_squares.subtract_total(other.sum_of_squares)
@@ -64,6 +96,12 @@ pub fn Summary.subtract_summary(edit self, other: Summary) {
 // Returns the sum divided by the count, rounded once, or the sum's infinity or NaN. It's undefined
 // if the count is below 1.
 pub fn Summary.mean(self, direction: Round = :half_even) -> F64 fails Overflow | Undefined {
+  spec answer = @series().mean()
+  claim never panics
+  claim if succeeds { answer.rounds_to(direction, result) }
+  claim if fails Overflow { substitute } { answer.overflows_to(direction, substitute) }
+  claim if fails Undefined(reason) { answer.is_undefined_by(reason) }
+
   if @count.sign() <= 0 { fail Undefined.count_below_one }
   if not @sum.is_finite() { return @sum.round() }
   ratios.round_quotient(@sum.to_integer(), @count.magnitude, direction)
@@ -75,12 +113,24 @@ pub fn Summary.mean(self, direction: Round = :half_even) -> F64 fails Overflow |
 // exact variance is negative, as it can be after removing a value that was never added.
 pub fn Summary.population_variance(self, direction: Round = :half_even) -> F64
     fails Overflow | Undefined {
+  spec answer = @series().variance(is_sample: false)
+  claim never panics except ["deep recursion"]
+  claim if succeeds { answer.rounds_to(direction, result) }
+  claim if fails Overflow { substitute } { answer.overflows_to(direction, substitute) }
+  claim if fails Undefined(reason) { answer.is_undefined_by(reason) }
+
   @variance(:population, direction)
 }
 
 // The same as `population_variance`, but it divides by n - 1, and is undefined if n is below 2.
 pub fn Summary.sample_variance(self, direction: Round = :half_even) -> F64
     fails Overflow | Undefined {
+  spec answer = @series().variance(is_sample: true)
+  claim never panics except ["deep recursion"]
+  claim if succeeds { answer.rounds_to(direction, result) }
+  claim if fails Overflow { substitute } { answer.overflows_to(direction, substitute) }
+  claim if fails Undefined(reason) { answer.is_undefined_by(reason) }
+
   @variance(:sample, direction)
 }
 
@@ -88,12 +138,24 @@ pub fn Summary.sample_variance(self, direction: Round = :half_even) -> F64
 // is.
 pub fn Summary.population_deviation(self, direction: Round = :half_even) -> F64
     fails Overflow | Undefined {
+  spec answer = @series().deviation(is_sample: false)
+  claim never panics except ["deep recursion"]
+  claim if succeeds { answer.rounds_to(direction, result) }
+  claim if fails Overflow { substitute } { answer.overflows_to(direction, substitute) }
+  claim if fails Undefined(reason) { answer.is_undefined_by(reason) }
+
   @deviation(:population, direction)
 }
 
 // Returns the root of the exact sample variance, rounded once. It's NaN or undefined when that is.
 pub fn Summary.sample_deviation(self, direction: Round = :half_even) -> F64
     fails Overflow | Undefined {
+  spec answer = @series().deviation(is_sample: true)
+  claim never panics except ["deep recursion"]
+  claim if succeeds { answer.rounds_to(direction, result) }
+  claim if fails Overflow { substitute } { answer.overflows_to(direction, substitute) }
+  claim if fails Undefined(reason) { answer.is_undefined_by(reason) }
+
   @deviation(:sample, direction)
 }
 
@@ -117,12 +179,20 @@ fn Summary.deviation(self, basis: Basis, direction: Round) -> F64 fails Overflow
 // Returns a fraction in squared units, or none if either total isn't finite. Both of its sides are
 // multiplied by n, so that they're whole: the fraction is (nQ - S²) / (n * divisor).
 fn Summary.exact_variance(self, basis: Basis) -> (Nat, Nat)? fails Undefined {
+  spec answer = @series().spread(is_sample: basis == :sample)
+  claim if fails Undefined(reason) { answer.is_undefined_by(reason) }
+  claim if succeeds and result is none { answer is :not_finite(:nan) }
+  claim if succeeds and result is some((numerator, denominator)) {
+    denominator.value() > 0 and answer == :number(ratio(numerator.value(), denominator.value()))
+  }
+
   divisor = @count.sub_int(basis.correction)
   if divisor.sign() <= 0 { fail basis.too_few }
   if not @sum.is_finite() or not @sum_of_squares.is_finite() { return none }
 
-  sum = @sum.to_integer()
-  numerator = @count.mul(@sum_of_squares.to_integer()).shl(binary_point).sub(sum.mul(sum))
+  (sum, squares) = (@sum.to_integer(), @sum_of_squares.to_integer())
+  numerator = @count.mul(squares).shl(binary_point).sub(sum.mul(sum))
+  proof numerator.magnitude.equals_by_value(Nat.zero())
   if numerator.negative { fail Undefined.negative_variance }
   (numerator.magnitude, @count.mul(divisor).magnitude)
 }
