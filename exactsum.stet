@@ -479,7 +479,7 @@ pub Total is Shown, FromText {
   fn read(text: Str) -> Total? { Total.parse(text) }
 }
 
-spec fn Total.is_written_as(self, text: [u8]) -> Bool {
+internal spec fn Total.is_written_as(self, text: [u8]) -> Bool {
   match @kind {
     :finite => meaning.units_of_text(text) == @units()
     :infinity => text == "inf"

@@ -320,3 +320,21 @@ pub spec fn number_of(digits: [u8]) -> Int {
   last = digits.last() else return 0
   16 * number_of(digits[..digits.size - 1]) + digit_of(last)
 }
+
+// What a count's text is worth, or none unless it's digits, perhaps after a minus sign.
+pub spec fn count_of_text(text: [u8]) -> Int? {
+  digits = if text.starts_with("-") { text[1..] } else { text }
+  if digits.size == 0 or not (every c in digits { '0' <= c <= '9' }) { return none }
+  if text.starts_with("-") { -value_of_digits(digits, 10) } else { value_of_digits(digits, 10) }
+}
+
+pub spec fn is_totals_text(text: [u8]) -> Bool {
+  units_of_text(text) is not none or text == "inf" or text == "-inf" or text == "nan"
+}
+
+// What's before a text's first space, between that and the second, and after the second.
+pub spec fn three_fields(text: [u8]) -> ([u8], [u8], [u8])? {
+  (first, some(rest)) = text.cut(' ') else return none
+  (second, some(third)) = rest.cut(' ') else return none
+  (first, second, third)
+}

@@ -1,9 +1,13 @@
 // A series' count, sum and sum of squares, from which its mean and spread follow exactly.
 
+part proofs/summary
+
 import big { Integer, Nat }
 import ./exactsum { Overflow, Total, Undefined }
 import ./floats { binary_point }
-import ./meaning { Series, ratio, series_of, series_of_one }
+import ./meaning {
+  Series, count_of_text, is_totals_text, ratio, series_of, series_of_one, three_fields,
+}
 import ./ratios
 
 // The count has no limit, and is negative if more values were removed than added.
@@ -202,13 +206,37 @@ fn Summary.exact_variance(self, basis: Basis) -> (Nat, Nat)? fails Undefined {
 pub Summary is Shown, FromText {
   misfit = "must be a count and two exact totals, such as 2 0x4 0xa"
 
-  fn text(self) -> Text { "{@count.decimal()} {@sum.text()} {@sum_of_squares.text()}" }
+  fn text(self) -> Text {
+    claim never panics except ["deep recursion"]
+    claim @is_written_as(result)
+
+    (count, sum, sum_of_squares) = (@count.decimal(), @sum.text(), @sum_of_squares.text())
+    proof count_reads_back(@count.value())
+    proof totals_text_has_no_space(sum)
+    proof fields_come_apart(count, sum, sum_of_squares)
+    "{count} {sum} {sum_of_squares}"
+  }
 
   fn read(text: Str) -> Summary? { Summary.parse(text) }
 }
 
+spec fn Summary.is_written_as(self, text: [u8]) -> Bool {
+  (count, sum, sum_of_squares) = three_fields(text) else return false
+  count_of_text(count) == @count.value()
+    and @sum.is_written_as(sum)
+    and @sum_of_squares.is_written_as(sum_of_squares)
+}
+
 // Reads a summary's text, with any count and any two totals. Returns none for anything else.
 pub fn Summary.parse(text: Str) -> Summary? {
+  claim never panics except ["deep recursion"]
+  claim (result is not none)
+    == (three_fields(text) is some((first, second, third))
+      and count_of_text(first) is not none
+      and is_totals_text(second)
+      and is_totals_text(third))
+  claim if result is some(summary) { summary.is_written_as(text) }
+
   (count, totals) = text.cut(' ')
   (sum, sum_of_squares) = (try totals).cut(' ')
   Summary {
@@ -220,6 +248,12 @@ pub fn Summary.parse(text: Str) -> Summary? {
 
 // `Integer.parse_decimal` would take a plus sign, and by default it limits the number of digits.
 fn parse_count(text: Str) -> Integer? {
+  claim if result is some(count) {
+    count_of_text(text) == count.value()
+  } else {
+    count_of_text(text) is none
+  }
+
   digits = text.trim_prefix("-")
   size = try Nat.parse_decimal(digits, max_digits: digits.size)
   Integer.from_sign_and_magnitude(text.starts_with("-"), size)
