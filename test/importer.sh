@@ -15,9 +15,28 @@ cd "$program"
 stet add "$package" local/exactsum
 
 cat > src/main.stet <<'END'
-import local/exactsum { Total }
+import local/exactsum { Summary, Total }
 
 must not panic
+
+fn print_summary(values: [F64], texts: [Text], direction: Round) {
+  var summary = Summary.of(values)
+  summary.add_all(values)
+  for x in values {
+    summary.add(x)
+    summary.remove(1.0 / x)
+  }
+
+  for text in texts {
+    summary.merge(Summary.parse(text) else Summary.new())
+    summary.subtract_summary(Summary.read(text) else Summary.new())
+  }
+
+  Console.print("{summary} {summary == Summary.of(values)} {summary.count.to_int() is none}")
+  Console.print("{summary.count} {summary.sum} {summary.sum_of_squares} {summary.mean(direction)}")
+  Console.print("{summary.population_variance(direction)} {summary.sample_variance(direction)}")
+  Console.print("{summary.population_deviation(direction)} {summary.sample_deviation(direction)}")
+}
 
 fn main() {
   args = Env.args().filter_map(arg => arg.utf8())
@@ -44,6 +63,9 @@ fn main() {
   Console.print("{total} {total.is_finite()} {total.round(direction)}")
   Console.print("{total.to_floats()} {total.leading_floats(left.size)}")
   Console.print("{total == Total.of(right)} {total.compare(Total.of(right)) is none}")
+  Console.print("{total.divided_by(Total.of(right), direction)}")
+  Console.print("{total.sqrt(direction) catch exactsum.Undefined(_) { 0.0 }}")
+  print_summary(left, args.map(arg => "{arg}"), direction)
 }
 END
 
