@@ -1,6 +1,8 @@
 // Laws about several calls. This file is only here for its proofs, and users can't import it.
 
-import ./exactsum { Total }
+part proved_summaries
+
+import ./exactsum { Summary, Total }
 import ./floats { Kind }
 import ./meaning { kind_of, kind_of_product, kind_of_sum, rounds_to, steps_of, units_of }
 import ./proofs/lists
