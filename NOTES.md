@@ -1,7 +1,11 @@
 # Notes
 
 ## Open questions
-None.
+- **Does "programs that forbid panics" go beyond `must not panic`?** It's taken not to. Such a program
+  can use every call. But a function with its own `claim never panics` has to add
+  `except ["deep recursion"]` to use a summary's variances, deviations or text, since `big` multiplies
+  and converts to decimal by recursing on halves. Loops would lift that, but they'd take quadratic
+  time on huge texts.
 
 ## Rules that must always hold
 1. Nothing is lost: a total is exactly the sum of the floats and products that went into it.

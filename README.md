@@ -1,6 +1,7 @@
 # exactsum
 A Stet package that adds floats (F64) and their products with no rounding until the end. The same
-terms give the same bits, however they're ordered or split among machines.
+terms give the same bits, however they're ordered or split among machines. Quotients, square roots,
+means, variances and deviations are rounded just once too.
 
 Add it to a program with `stet add PATH/TO/THIS/FOLDER local/exactsum`.
 
@@ -34,6 +35,8 @@ demo/main.stet is a longer example, which `stet build demo/main.stet -o tmp/demo
 | `merge(other)`, `subtract_total(other)` | Adds or subtracts another total. |
 | `compare(other)`, `==` | Compares exact values. `compare` gives -1, 0 or 1, or none for a NaN. |
 | `round(direction)` | Returns a float, or fails with `Overflow` if that would be too large. The failure's `substitute` is the infinity or largest float that IEEE 754 would give. |
+| `divided_by(divisor, direction)` | Returns the exact quotient of two totals, rounded once. It fails with `Undefined` if the divisor is zero. |
+| `sqrt(direction)` | Returns the exact square root, rounded once. It fails with `Undefined` if the total is below zero. |
 | `to_floats()` | Returns at most 40 floats that add up to exactly the total, largest first. It fails with `Overflow` as `round()` does, or with `Underflow` if products left digits below 2^-1074. |
 | `leading_floats(count)` | Returns the first few of those, and drops the other digits. |
 | `is_finite()` | Says whether all the terms were finite. |
@@ -45,7 +48,42 @@ give the nearest float, with ties going toward and away from zero. Converting th
 rounds it a second time, which can miss the nearest F32.
 
 Infinities and NaNs act as they do in float arithmetic: a total that has taken one is never finite
-again, and rounds to its infinity or NaN without failing. An exact zero always rounds to +0.0.
+again, and rounds to its infinity or NaN without failing. An exact zero always rounds to +0.0, and
+a finite total divided by an infinite one is +0.0 too.
+
+## Summaries
+A `Summary` holds a series' count, its exact sum and its exact sum of squares.
+
+```stet
+import local/exactsum { Summary }
+
+fn main() {
+  var here = Summary.of([1000000003.0, 1000000002.0])
+
+  var there = Summary.new()
+  there.add(1000000001.0)
+  message = "{there}"
+
+  here.merge(Summary.parse(message) else panic("it's a summary's own text"))
+  Console.print("{here.mean()} ± {here.sample_deviation()}")  // 1000000002 ± 1
+}
+```
+
+| Call | What it does |
+|-|-|
+| `Summary.new()`, `Summary.of(values)` | Makes a summary. |
+| `add(x)`, `add_all(values)`, `remove(x)` | Adds or removes values. A removal may come before its addition, so the count may be negative. |
+| `merge(other)`, `subtract_summary(other)` | Adds or removes all of another summary's values. |
+| `count`, `sum`, `sum_of_squares` | These read-only fields are a `big.Integer` and two totals. `count.to_int()` gives an Int, or none if it doesn't fit. `==` compares all three. |
+| `mean(direction)` | Returns the mean, or the sum's infinity or NaN. |
+| `population_variance(direction)`, `sample_variance(direction)` | Returns the variance over n or n − 1, or NaN if either total isn't finite. |
+| `population_deviation(direction)`, `sample_deviation(direction)` | Returns the root of that exact variance. |
+| `"{summary}"`, `Summary.parse(text)` | Writes or reads the three parts, such as `2 0x4 0xa`. JSON and bytes carry that text too. |
+
+A figure fails with `Undefined` if the count is below 1, or below 2 for a sample's. A variance or a
+deviation also does if the exact variance is negative, as after removing a value that was never added.
+The failure's case and its message say which. Every figure, quotient and root takes a direction and
+fails with `Overflow` as `round` does. Removing an infinity or a NaN doesn't undo adding it.
 
 ## Speed
 A total takes about a kilobyte, and making and rounding one takes about 200 ns. These are the
@@ -59,8 +97,11 @@ plain float loop takes 1.3.
 | `add` | 6 | 6 |
 | `add_product` | 12 | 12 |
 
+A summary's `add_all` costs what `sum` and `dot` do together, and its `add` takes about 40 ns.
+
 `Total.parse` takes text of any length, and a total that has merged a huge one stays large and slow.
 So limit the size of text from a source that you don't trust. Real totals need under 1,100 bytes.
+The same goes for `Summary.parse`, where a huge count or variance takes more than linear time.
 
 ## What's proved
 These hold for terms added one at a time, for lists of any length (`sum`, `dot`, `Total.of`,
@@ -86,11 +127,27 @@ subtracted:
 - None of these calls panics, for any input, unless memory runs out or a dot product's lists differ
   in size. The sizes are checked on every call. A program that says `must not panic` can use them all.
 
+For quotients, roots and summaries:
+- `divided_by`, `sqrt` and a summary's five figures give the exact value, correctly rounded in each of
+  the seven directions. They overflow exactly when that's too large, with IEEE 754's `substitute`, and
+  are undefined, infinite or NaN in just the cases that NOTES.md gives.
+- A summary's three parts are exact after every call. The same additions and removals give equal
+  summaries in any order or grouping, and equal summaries have the same text.
+- Adding a finite value and removing it restores the summary.
+- A summary's text reads back as an equal one. `Summary.parse` accepts any count with any two totals'
+  texts, at their exact values, and nothing else.
+- None of these calls panics unless memory runs out, and a program that says `must not panic` can use
+  them all. Variances, deviations and a summary's text use `big`'s multiplication and decimal digits,
+  which recurse on halves of a large number. The proofs take it that there's stack for that, so a
+  function's own `claim never panics` needs `except ["deep recursion"]` to call those.
+
 meaning.stet says what floats, lists and text are worth and what rounding means, and proved.stet has
 the laws. The proofs rely on the claims of Stet's `big` package and standard library.
 
 ## What's only tested
-- That JSON and bytes carry a total. The proofs stop at the text that they write and read.
+- That JSON and bytes carry a total or a summary. The proofs stop at the text that they write and
+  read.
+- The words of the failures' messages.
 - That text is written in lower case, with no zeros to spare.
 - That the vector code takes terms of similar size. The proofs let it refuse any block, which would
   only cost time.
