@@ -350,3 +350,17 @@ test "an undefined figure says why" {
 
   expect "{reason}".ends_with("undefined, since {words}")
 }
+
+test "by default a figure rounds to the nearest float, and a tie to the even one" {
+  // Each figure here is 2^53 + 1 or 2^53 + 3, which are halfway between floats.
+  (odd, nearest) = each((1, 9007199254740992.0), (3, 9007199254740996.0))
+  tie = Integer.from_int((1 << 53) + odd)
+  (plain, squared) = (tie.to_radix(16), tie.mul(tie).to_radix(16))
+  expect parsed("1 0x{plain} 0x0").mean() == nearest
+  expect parsed("1 0x0 0x{plain}").population_variance() == nearest
+  expect parsed("2 0x0 0x{plain}").sample_variance() == nearest
+  expect parsed("1 0x0 0x{squared}").population_deviation() == nearest
+  expect parsed("2 0x0 0x{squared}").sample_deviation() == nearest
+  expect parsed("1 0x{plain} 0x0").sum.divided_by(Total.of([1.0])) == nearest
+  expect parsed("1 0x{squared} 0x0").sum.sqrt() == nearest
+}
