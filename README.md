@@ -132,7 +132,8 @@ For quotients, roots and summaries:
   the seven directions. They overflow exactly when that's too large, with IEEE 754's `substitute`, and
   are undefined, infinite or NaN in just the cases that NOTES.md gives.
 - A summary's three parts are exact after every call. The same additions and removals give equal
-  summaries in any order or grouping, and equal summaries have the same text.
+  summaries in any order or grouping, and equal summaries have the same text and figures.
+- `:floor` and `:ceiling` enclose a mean and a total's root, and a list's variance is never negative.
 - Adding a finite value and removing it restores the summary.
 - A summary's text reads back as an equal one. `Summary.parse` accepts any count with any two totals'
   texts, at their exact values, and nothing else.
@@ -141,13 +142,14 @@ For quotients, roots and summaries:
   which recurse on halves of a large number. The proofs take it that there's stack for that, so a
   function's own `claim never panics` needs `except ["deep recursion"]` to call those.
 
-meaning.stet says what floats, lists and text are worth and what rounding means, and proved.stet has
-the laws. The proofs rely on the claims of Stet's `big` package and standard library.
+meaning.stet says what floats, lists and text are worth and what rounding means, and proved.stet and
+proved_summaries.stet have the laws. The proofs rely on the claims of Stet's `big` package and
+standard library.
 
 ## What's only tested
 - That JSON and bytes carry a total or a summary. The proofs stop at the text that they write and
   read.
-- The words of the failures' messages.
+- That quotients, roots and figures default to the nearest float, and what the failures' messages say.
 - That text is written in lower case, with no zeros to spare.
 - That the vector code takes terms of similar size. The proofs let it refuse any block, which would
   only cost time.

@@ -2,10 +2,12 @@
 
 part proved_summaries
 
+import big
 import ./exactsum { Summary, Total }
 import ./floats { Kind }
 import ./meaning { kind_of, kind_of_product, kind_of_sum, rounds_to, steps_of, units_of }
 import ./proofs/lists
+import ./ratios
 import ./rounding
 
 pub type Term = float(F64) | product(F64, F64)

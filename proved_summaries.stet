@@ -1,4 +1,4 @@
-// Laws about summaries.
+// Laws about summaries, quotients and roots.
 
 part of proved
 
@@ -169,4 +169,124 @@ pub proof fn equal_summaries_have_the_same_text(left: Summary, right: Summary) {
 
   exactsum.text_only_depends_on_value(left.sum, right.sum)
   exactsum.text_only_depends_on_value(left.sum_of_squares, right.sum_of_squares)
+}
+
+// The figures' claims only depend on the answer, so they give the same bits if rounding is unique.
+pub proof fn equal_summaries_have_the_same_figures(left: Summary, right: Summary, is_sample: Bool) {
+  require left == right
+
+  spec (a, b) = (left.series(), right.series())
+  claim a.mean() == b.mean()
+  claim a.variance(is_sample) == b.variance(is_sample)
+    and a.deviation(is_sample) == b.deviation(is_sample)
+
+  summaries_are_equal_when_their_parts_are(left, right)
+}
+
+proof fn reaching_is_in_order(number: meaning.Real, direction: Round, low: Int, high: Int) {
+  require number.denominator > 0, 0 <= low <= high, number.reaches(direction, high)
+
+  claim number.reaches(direction, low)
+
+  if 0 < low < high {
+    (inner, outer) = (meaning.units_of_bits(low - 1), meaning.units_of_bits(low))
+    (far_inner, far_outer) = (meaning.units_of_bits(high - 1), meaning.units_of_bits(high))
+    rounding.next_float_is_larger(low - 1)
+    rounding.next_float_is_larger(high - 1)
+    rounding.floats_are_in_order(low, high - 1)
+    ratios.excess_falls(number, 2 * inner, 2 * far_inner)
+    ratios.excess_falls(number, inner + outer, far_inner + far_outer)
+    ratios.excess_falls(number, 2 * outer, 2 * far_outer)
+  }
+}
+
+pub proof fn a_number_has_one_rounding(number: meaning.Real, direction: Round, x: F64, y: F64) {
+  require number.denominator > 0, number.rounds_to(direction, x)
+
+  claim if number.rounds_to(direction, y) { x.bits() == y.bits() }
+  claim not number.overflows_to(direction, y)
+
+  (own, other) = (meaning.size_bits(x), meaning.size_bits(y))
+  if number.reaches(direction, meaning.infinity_bits) {
+    reaching_is_in_order(number, direction, own + 1, meaning.infinity_bits)
+  }
+
+  if number.rounds_to(direction, y) {
+    if own < other { reaching_is_in_order(number, direction, own + 1, other) }
+    if other < own { reaching_is_in_order(number, direction, other + 1, own) }
+  }
+}
+
+// This ties the rounding of quotients to that of totals, whose own laws are about harm.
+pub proof fn whole_numbers_round_as_totals_do(units: Int, direction: Round, x: F64) {
+  claim meaning.ratio(units, 1).rounds_to(direction, x) == rounds_to(units, direction, x)
+}
+
+pub proof fn bounds_enclose_the_mean(values: Summary) {
+  require values.sum.is_finite()
+
+  spec (count, sum) = (values.count.value(), values.sum.units())
+  claim if values.mean(:floor) returns low { units_of(low) * count <= sum }
+  claim if values.mean(:ceiling) returns high { units_of(high) * count >= sum }
+}
+
+// A float's steps times its steps are its square, in units.
+pub proof fn bounds_enclose_the_root(total: Total) {
+  require total.is_finite()
+
+  claim if total.sqrt(:floor) returns low { steps_of(low) * steps_of(low) <= total.units() }
+  claim if total.sqrt(:ceiling) returns high { steps_of(high) * steps_of(high) >= total.units() }
+
+  if total.sqrt(:floor) returns low { square_in_units(total.units(), meaning.size_bits(low)) }
+  if total.sqrt(:ceiling) returns high { square_in_units(total.units(), meaning.size_bits(high)) }
+}
+
+proof fn square_in_units(units: Int, bits: Int) {
+  require units >= 0, bits >= 0
+
+  spec steps = meaning.steps_of_bits(bits)
+  claim meaning.root(units * big.power(2, 2148), 1).excess(2 * meaning.units_of_bits(bits))
+    == 4 * (units - steps * steps) * big.power(2, 2148)
+
+  big.exponents_add(2, 1074, 1074)
+}
+
+// Values that were really added can't have a negative variance, so their spread is never refused.
+pub proof fn real_values_have_a_variance(values: [F64], is_sample: Bool) {
+  claim not meaning.series_of(values).variance(is_sample).is_undefined_by(:negative_variance)
+
+  steps = values.sum(x => steps_of(x))
+  squares_bound_the_sum(values)
+  sum_scaled(values, big.power(2, 1074), x => steps_of(x), x => units_of(x))
+  big.exponents_add(2, 1074, 1074)
+  prove meaning.units_of_sum(values) * meaning.units_of_sum(values)
+    == steps * steps * big.power(2, 2148)
+}
+
+proof fn squares_bound_the_sum(values: [F64]) {
+  spec steps = values.sum(x => steps_of(x))
+  spec squares = meaning.units_of_dot(values, values)
+  claim squares >= 0 and steps * steps <= values.size * squares
+
+  last = values.size - 1
+  if last >= 0 {
+    before = values[..last]
+    squares_bound_the_sum(before)
+    one_more_square(
+      last,
+      before.sum(x => steps_of(x)),
+      meaning.units_of_dot(before, before),
+      steps_of(values[last]),
+    )
+  }
+}
+
+proof fn one_more_square(count: Int, sum: Int, squares: Int, x: Int) {
+  require count >= 0, squares >= 0, sum * sum <= count * squares
+
+  claim (sum + x) * (sum + x) <= (count + 1) * (squares + x * x)
+
+  prove (sum - count * x) * (sum - count * x) >= 0
+  prove count * (squares - 2 * sum * x + count * x * x) >= 0
+  prove squares - 2 * sum * x + count * x * x >= 0 by { cases count == 0 }
 }
