@@ -93,12 +93,6 @@ pub proof fn the_order_of_changes_is_ignored(changes: [Change], shuffled: [Chang
   summaries_are_equal_when_their_parts_are(summary_after(changes), summary_after(shuffled))
 }
 
-proof fn series_split(changes: [Change], split: Int) {
-  require 0 <= split <= changes.size
-
-  claim series_after(changes) == series_after(changes[..split]).plus(series_after(changes[split..]))
-}
-
 pub fn the_grouping_of_changes_is_ignored(changes: [Change], split: Size) -> Bool {
   require split <= changes.size
 
@@ -106,7 +100,6 @@ pub fn the_grouping_of_changes_is_ignored(changes: [Change], split: Size) -> Boo
 
   grouped = joined(summary_after(changes[..split]), summary_after(changes[split..]))
   whole = summary_after(changes)
-  proof series_split(changes, split)
   proof summaries_are_equal_when_their_parts_are(grouped, whole)
   grouped == whole
 }
@@ -168,7 +161,6 @@ pub proof fn equal_summaries_have_the_same_text(left: Summary, right: Summary) {
   claim left.text() == right.text()
 
   exactsum.text_only_depends_on_value(left.sum, right.sum)
-  exactsum.text_only_depends_on_value(left.sum_of_squares, right.sum_of_squares)
 }
 
 // The figures' claims only depend on the answer, so they give the same bits if rounding is unique.
@@ -179,8 +171,6 @@ pub proof fn equal_summaries_have_the_same_figures(left: Summary, right: Summary
   claim a.mean() == b.mean()
   claim a.variance(is_sample) == b.variance(is_sample)
     and a.deviation(is_sample) == b.deviation(is_sample)
-
-  summaries_are_equal_when_their_parts_are(left, right)
 }
 
 proof fn reaching_is_in_order(number: meaning.Real, direction: Round, low: Int, high: Int) {
@@ -191,11 +181,9 @@ proof fn reaching_is_in_order(number: meaning.Real, direction: Round, low: Int, 
   if 0 < low < high {
     (inner, outer) = (meaning.units_of_bits(low - 1), meaning.units_of_bits(low))
     (far_inner, far_outer) = (meaning.units_of_bits(high - 1), meaning.units_of_bits(high))
-    rounding.next_float_is_larger(low - 1)
     rounding.next_float_is_larger(high - 1)
     rounding.floats_are_in_order(low, high - 1)
     ratios.excess_falls(number, 2 * inner, 2 * far_inner)
-    ratios.excess_falls(number, inner + outer, far_inner + far_outer)
     ratios.excess_falls(number, 2 * outer, 2 * far_outer)
   }
 }
@@ -209,11 +197,6 @@ pub proof fn a_number_has_one_rounding(number: meaning.Real, direction: Round, x
   (own, other) = (meaning.size_bits(x), meaning.size_bits(y))
   if number.reaches(direction, meaning.infinity_bits) {
     reaching_is_in_order(number, direction, own + 1, meaning.infinity_bits)
-  }
-
-  if number.rounds_to(direction, y) {
-    if own < other { reaching_is_in_order(number, direction, own + 1, other) }
-    if other < own { reaching_is_in_order(number, direction, other + 1, own) }
   }
 }
 
@@ -255,12 +238,9 @@ proof fn square_in_units(units: Int, bits: Int) {
 pub proof fn real_values_have_a_variance(values: [F64], is_sample: Bool) {
   claim not meaning.series_of(values).variance(is_sample).is_undefined_by(:negative_variance)
 
-  steps = values.sum(x => steps_of(x))
   squares_bound_the_sum(values)
   sum_scaled(values, big.power(2, 1074), x => steps_of(x), x => units_of(x))
   big.exponents_add(2, 1074, 1074)
-  prove meaning.units_of_sum(values) * meaning.units_of_sum(values)
-    == steps * steps * big.power(2, 2148)
 }
 
 proof fn squares_bound_the_sum(values: [F64]) {
@@ -287,6 +267,4 @@ proof fn one_more_square(count: Int, sum: Int, squares: Int, x: Int) {
   claim (sum + x) * (sum + x) <= (count + 1) * (squares + x * x)
 
   prove (sum - count * x) * (sum - count * x) >= 0
-  prove count * (squares - 2 * sum * x + count * x * x) >= 0
-  prove squares - 2 * sum * x + count * x * x >= 0 by { cases count == 0 }
 }

@@ -26,7 +26,6 @@ pub fn round_quotient(numerator: Integer, denominator: Nat, direction: Round) ->
   proof quotient_size(numerator.magnitude.value(), denominator.value(), place, min_digits)
   (digits, is_exact) = divide(numerator.magnitude, denominator, place)
   size = stand_in(digits, is_exact, place)
-  proof digits_of_ratio(exact, digits, is_exact, power(2, place))
   proof stand_in_rounds_alike(exact, digits, is_exact, place, size.value(), direction)
   rounding.to_float(Integer.from_sign_and_magnitude(numerator.negative, size), direction)
 }
@@ -61,6 +60,7 @@ fn whole_root(square: i128) -> i128 {
 
   var low: i128 = 0, high: i128 = 1 << (min_digits + 1)
   while high - low > 1 {
+    // The root is at least `low`, and below `high`.
     invariant 0 <= low < high <= 1 << (min_digits + 1) and low * low <= square < high * high
     decreases high - low
 

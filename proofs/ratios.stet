@@ -19,30 +19,16 @@ proof fn quotient_size(numerator: Int, denominator: Int, place: Int, wanted: Int
   claim if gap >= wanted { quotient >= power(2, wanted - 1) }
 
   (above, below) = (big.bit_size(numerator), big.bit_size(denominator))
-  big.bit_size_upper_bound(numerator)
   big.bit_size_upper_bound(denominator)
-  big.bit_size_lower_bound(denominator)
   big.exponents_add(2, below - 1, place)
   big.exponents_add(2, below - 1 + place, wanted + 2)
   big.power_of_two_is_monotonic(above, below + place + wanted + 1)
-  prove numerator < denominator * power(2, place) * power(2, wanted + 2)
   if gap >= wanted {
     big.bit_size_lower_bound(numerator)
-    big.exponents_add(2, below, place)
     big.exponents_add(2, below + place, wanted - 1)
     big.power_of_two_is_monotonic(below + place + wanted - 1, above - 1)
     prove numerator >= denominator * power(2, place) * power(2, wanted - 1)
   }
-}
-
-proof fn digits_of_ratio(number: Real, digits: Int, is_exact: Bool, step: Int) {
-  spec size = max(number.numerator, -number.numerator)
-
-  require not number.is_root, number.denominator > 0, step > 0
-  require digits == size / (number.denominator * step)
-  require is_exact == (size % (number.denominator * step) == 0)
-
-  claim has_digits(number, digits, is_exact, step)
 }
 
 proof fn digits_of_root(number: Real, square: Int, is_exact: Bool, digits: Int, step: Int) {
@@ -72,7 +58,6 @@ proof fn no_mark_is_inside(count: Int, scale: Int, digits: Int, place: Int) {
     big.exponents_add(2, scale + 1073 - place, place + 1)
     steps = count * power(2, scale + 1073 - place)
     prove count * power(2, scale + 1074) == 2 * steps * power(2, place)
-    prove steps <= digits or steps >= digits + 1
   } else {
     big.power_of_two_is_monotonic(scale + 1074, place)
   }
@@ -99,7 +84,6 @@ proof fn stand_in_compares_alike(
   mark = count * power(2, scale + 1074)
   (low, high) = (2 * digits * power(2, place), 2 * (digits + 1) * power(2, place))
   no_mark_is_inside(count, scale, digits, place)
-  prove if is_exact { 2 * size == low } else { low < 2 * size < high }
   if mark < low { excess_falls(number, mark, low) }
   if mark > high { excess_falls(number, high, mark) }
 }
