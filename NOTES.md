@@ -1,14 +1,16 @@
 # Notes
 
 ## Open questions
-- **Does "programs that forbid panics" go beyond `must not panic`?** It's taken not to. Such a program
-  can use every call. But a function with its own `claim never panics` has to add
-  `except ["deep recursion"]` to use a summary's variances, deviations or text, since `big` multiplies
-  and converts to decimal by recursing on halves. Loops would lift that, but they'd take quadratic
-  time on huge texts.
+- **May `Total.parse` read more than it did?** Multiplying can leave digits below 2^-2148, where
+  totals used to end. Rules 1 and 8 say that they're kept and read back, which outranks "the other
+  calls keep their answers". So text with more than 537 digits after the point is now read, unless it
+  ends in a zero. Older versions of the package refuse such text.
+- **Should `Summary.parse` read those longer texts too?** It's taken not to, since "summaries don't
+  need this" and no summary can write one. It reads just the texts that it did before.
 
 ## Rules that must always hold
 1. Nothing is lost: a total is exactly the sum of the floats and products that went into it.
+   Multiplying makes it exactly its old value times the factor.
 2. The same terms give the same bits, however they are ordered or grouped.
 3. Adding a finite term and subtracting it restores the total exactly.
 4. The float that I get is the exact total, rounded once in the direction that I chose.
@@ -23,6 +25,9 @@
 11. A summary's text reads back as an equal summary.
 12. No call panics, unless a dot product's lists differ in size, and programs that forbid panics can
     use them all.
+13. Multiplying a total of floats by a finite factor gives the same total as adding up each float's
+    product with that factor.
+14. Multiplying by 1 changes no total, and multiplying by -1 gives what subtracting it from zero gives.
 
 ## Other rules
 - Overflow follows IEEE 754, even toward zero: a result is rounded as if exponents had no limit, and
@@ -31,9 +36,13 @@
 - Subtracting an infinity adds its opposite, so it doesn't undo adding one: the total becomes NaN.
 - Two NaN totals are `==`, although `compare` gives none for them.
 - A zero total's list of floats is empty, and an infinite or NaN total's is just that value.
-- A total has no largest value. If merges take it past the range of products, it grows.
-- Text has no exponent, and at most 537 hexadecimal digits after the point. Anything else is refused.
-  Capital digits and extra zeros are read, but never written.
+- A total has no largest value and no smallest digit. If merges or factors take it past the range of
+  products, at either end, it grows.
+- A finite total times either zero is the ordinary zero total.
+- Infinities and NaNs multiply as floats do, so zero times an infinity is NaN. It's the total's value
+  that's multiplied, and a finite total counts as finite however large, and as nonzero however small.
+- Text has no exponent. It may have more than 537 hexadecimal digits after the point only if the last
+  isn't zero. Anything else is refused. Capital digits and extra zeros are read, but never written.
 - Dividing by a zero total is undefined, whatever is divided. So is the root of a total below zero,
   minus infinity included.
 - Otherwise infinities and NaNs divide and take roots as floats do, and a finite total counts as
@@ -46,6 +55,6 @@
 - Otherwise the mean of a sum that isn't finite is that infinity or NaN. The other four figures are
   NaN if S or Q isn't finite, and undefined if the exact variance is negative.
 - A summary's text is its count in decimal and the texts of S and Q, with single spaces between. Any
-  count (digits, perhaps after a minus sign) with any two totals' texts is read, and nothing else.
-  Spare zeros are never written.
+  count (digits, perhaps after a minus sign) with any two totals' texts that have at most 537 digits
+  after the point is read, and nothing else. Spare zeros are never written.
 - Adding a list to a summary costs about what its sum and dot product cost together.
