@@ -83,6 +83,22 @@ pub spec fn rounds_to(units: Int, direction: Round, x: F64) -> Bool {
     and not reaches(units, direction, size_bits(x) + 1)
 }
 
+// What a finite total is worth, in units. The denominator has to be positive.
+pub spec data Fraction { numerator: Int, denominator: Int }
+
+pub spec fn exactly(units: Int) -> Fraction { Fraction { numerator: units, denominator: 1 } }
+
+pub spec fn Fraction.is_same_as(self, other: Fraction) -> Bool {
+  @numerator * other.denominator == other.numerator * @denominator
+}
+
+pub spec fn Fraction.plus(self, other: Fraction) -> Fraction {
+  Fraction {
+    numerator: @numerator * other.denominator + other.numerator * @denominator,
+    denominator: @denominator * other.denominator,
+  }
+}
+
 // A number of units that needn't be whole: a numerator over a denominator, or the square root of
 // that.
 pub spec data Real { numerator: Int, denominator: Int, is_root: Bool }

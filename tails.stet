@@ -1,0 +1,46 @@
+// The digits of a total that are below one unit, which only multiplying can leave.
+//
+// A total is a whole number of units, rounded down, plus its tail. So adding a term never touches
+// the tail, and a total that has none costs no more for it.
+
+import big { Integer, Nat, power }
+import ./meaning { Fraction, exactly }
+
+// A number from 0 up to 1, with its lowest limb first and the point above its last. The lowest limb
+// isn't zero, so each number has just one form.
+pub type Tail { limbs: List<u64> }
+  claim @limbs.size == 0 or @limbs[0] != 0
+
+pub spec fn Tail.value(self) -> Fraction {
+  Fraction { numerator: big.limbs_value(@limbs), denominator: power(2, 64 * @limbs.size) }
+}
+
+pub fn Tail.zero() -> Tail { Tail { limbs: [] } }
+
+pub fn Tail.is_zero(self) -> Bool { @limbs.is_empty() }
+
+// How many bits it has after the point.
+pub fn Tail.places(self) -> Int { 64 * @limbs.size }
+
+// Returns whole units plus this tail, as a numerator over 2^places().
+pub fn Tail.joined_to(self, take units: Integer) -> Integer {
+  claim result.value() == exactly(units.value()).plus(@value()).numerator
+
+  if @is_zero() { return units }
+  units.shl(@places()).add(Nat.from_limbs(@limbs).to_integer())
+}
+
+// Splits numerator / 2^places into whole units, rounded down, and a tail.
+pub fn split(take numerator: Integer, places: Size) -> (Integer, Tail) {
+  claim exactly(result.0.value())
+    .plus(result.1.value())
+    .is_same_as(Fraction { numerator: numerator.value(), denominator: power(2, places) })
+
+  if places == 0 { return (numerator, Tail.zero()) }
+  units = numerator.shr(places)
+  size = places.ceil_div(64)
+  var limbs = numerator.sub(units.shl(places)).magnitude.shl(64 * size - places).limbs
+  limbs.grow_to(size, 0)
+  limbs.remove_range(0, limbs.find_where(limb => limb != 0) else limbs.size)
+  (units, Tail { limbs })
+}
