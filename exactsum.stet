@@ -481,7 +481,7 @@ pub Total is Shown, FromText {
 
 internal spec fn Total.is_written_as(self, text: [u8]) -> Bool {
   match @kind {
-    :finite => meaning.units_of_text(text) == @units()
+    :finite => meaning.units_of_text(text) == meaning.exactly(@units())
     :infinity => text == "inf"
     :negative_infinity => text == "-inf"
     :nan => text == "nan"
@@ -499,9 +499,9 @@ pub fn Total.parse(text: Str) -> Total? {
     "inf" => :infinity
     "-inf" => :negative_infinity
     "nan" => :nan
-    else => return Total {
-      finite_part: Accumulator.from_integer(try hexadecimal.parse(text)),
-      kind: :finite,
+    else => {
+      some((units, 0)) = hexadecimal.parse(text) else return none
+      return Total { finite_part: Accumulator.from_integer(units), kind: :finite }
     }
   }
 

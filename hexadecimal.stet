@@ -7,22 +7,31 @@ part proofs/hexadecimal
 import big { Integer, Nat, power }
 import codec
 import ./floats { binary_point }
-import ./meaning { are_digits, number_of, units_of_numeral, units_of_text }
+import ./meaning { are_digits, number_of, over_power_of_two, units_of_numeral, units_of_text }
 
-const fraction_digits = binary_point / 4
+// A unit is the last of this many digits after the point.
+const unit_digits = binary_point / 4
 
-pub fn format(units: Integer) -> Text {
-  claim units_of_text(result) == units.value()
+// Writes numerator / 2^places units.
+pub fn format(numerator: Integer, places: Size = 0) -> Text {
+  proved require places % 4 == 0
 
-  numeral = format_numeral(units.magnitude)
-  if units.negative { "-0x{numeral}" } else { "0x{numeral}" }
+  claim units_of_text(result) is some(written)
+    and written.is_same_as(over_power_of_two(numerator.value(), places))
+
+  numeral = format_numeral(numerator.magnitude, places / 4)
+  if numerator.negative { "-0x{numeral}" } else { "0x{numeral}" }
 }
 
 // Writes the part after "0x", with no zeros that it doesn't need.
-fn format_numeral(units: Nat) -> Text {
-  claim units_of_numeral(result) == units.value()
+fn format_numeral(numerator: Nat, extra_digits: Size) -> Text {
+  proved require extra_digits <= 1 << 54
 
-  digits = all_digits(units)
+  claim units_of_numeral(result) is some(written)
+    and written.is_same_as(over_power_of_two(numerator.value(), 4 * extra_digits))
+
+  fraction_digits = unit_digits + extra_digits
+  digits = all_digits(numerator, fraction_digits)
   point = digits.size - fraction_digits
   whole = digits[..point]
   fraction = digits[point..].trim_end_chars("0")
@@ -31,10 +40,12 @@ fn format_numeral(units: Nat) -> Text {
 }
 
 // Returns all the digits after the point, and at least one before it.
-fn all_digits(units: Nat) -> Text {
-  claim result.size > fraction_digits and are_digits(result) and number_of(result) == units.value()
+fn all_digits(number: Nat, fraction_digits: Size) -> Text {
+  proved require fraction_digits < 1 << 56
 
-  bytes = units.bytes()
+  claim result.size > fraction_digits and are_digits(result) and number_of(result) == number.value()
+
+  bytes = number.bytes()
   pairs = codec.hex(bytes)
   significant = pairs.trim_start_chars("0")
   digits = with_zeros(significant, max(fraction_digits + 1 - significant.size, 0))
@@ -44,32 +55,36 @@ fn all_digits(units: Nat) -> Text {
   digits
 }
 
-// Returns none if the text is malformed, or has more digits after the point than a total holds.
-pub fn parse(text: Str) -> Integer? {
-  claim if result is some(units) {
-    units_of_text(text) == units.value()
+// Returns a numerator and places, as `format` takes them. Returns none if the text is malformed, or
+// ends in a zero that's below one unit.
+pub fn parse(text: Str) -> (Integer, Size)? {
+  claim if result is some((numerator, places)) {
+    units_of_text(text) == over_power_of_two(numerator.value(), places)
   } else {
     units_of_text(text) is none
   }
 
   is_negative = text.starts_with("-")
   numeral = try text.strip_prefix(if is_negative { "-0x" } else { "0x" })
-  Integer.from_sign_and_magnitude(is_negative, try parse_numeral(numeral))
+  (size, places) = try parse_numeral(numeral)
+  (Integer.from_sign_and_magnitude(is_negative, size), places)
 }
 
-fn parse_numeral(numeral: Str) -> Nat? {
-  claim if result is some(units) {
-    units_of_numeral(numeral) == units.value()
+fn parse_numeral(numeral: Str) -> (Nat, Size)? {
+  claim if result is some((numerator, places)) {
+    units_of_numeral(numeral) == over_power_of_two(numerator.value(), places)
   } else {
     units_of_numeral(numeral) is none
   }
 
   (whole, after_point) = numeral.cut('.')
   fraction = after_point else "0"
-  if fraction.size > fraction_digits { return none }
-  proof four_bits_to_a_digit(fraction_digits)
-  whole_units = (try parse_digits(whole)).shl(binary_point)
-  whole_units.add((try parse_digits(fraction)).shl(binary_point - 4 * fraction.size))
+  if fraction.size > unit_digits and fraction.ends_with("0") { return none }
+  point = 4 * max(fraction.size, unit_digits)
+  proof four_bits_to_a_digit(point / 4)
+  above = (try parse_digits(whole)).shl(point)
+  below = (try parse_digits(fraction)).shl(point - 4 * fraction.size)
+  (above.add(below), point - binary_point)
 }
 
 // `Nat.parse_radix` and `Nat.to_radix` have no claims, so digits go by way of bytes.

@@ -6,13 +6,18 @@ expect format(units_of(-0.001953125)) == "-0x0.008"
 expect format(units_of(0.1)) == "0x0.1999999999999a"
 expect format(Integer.from_int(1)) == "0x0.{"0".repeat(536)}1"
 
-expect parse("0x01F.80") == units_of(31.5)
-expect parse("0xA.{"0".repeat(537)}") == units_of(10.0)
-expect parse("-0x0") == units_of(0.0)
+expect parse("0x01F.80") == (units_of(31.5), 0)
+expect parse("0xA.{"0".repeat(537)}") == (units_of(10.0), 0)
+expect parse("-0x0") == (units_of(0.0), 0)
 
 test "a number reads back" (digits: Int, place: u16, low: Int) {
   units = Integer.from_int(digits).shl(place % 5000).add_int(low)
-  expect parse(format(units)) == units
+  expect parse(format(units)) == (units, 0)
+}
+
+test "a number with digits below one unit reads back" (digits: Int, place: u16, extra: u8) {
+  numerator = Integer.from_int(digits).shl(place % 5000 + 1).add_int(1)
+  expect parse(format(numerator, 4 * Int(extra))) == (numerator, 4 * Int(extra))
 }
 
 test "malformed text is refused" {
@@ -21,12 +26,18 @@ test "malformed text is refused" {
   expect parse(text) is none
 }
 
-test "a digit too small for a total is refused, and not dropped" {
-  expect parse("0x0.{"0".repeat(537)}1") is none
+test "a digit below one unit is read, and not dropped" {
+  expect parse("0x0.{"0".repeat(537)}1") == (Integer.from_int(1), 4)
+}
+
+test "a spare zero below one unit is refused" {
+  expect parse("0x1.{"0".repeat(537)}{each("0", "10")}") is none
 }
 
 test "whatever is read can be written and read again" (text: Text) {
-  if parse("0x{text}") is some(units) { expect parse(format(units)) == units }
+  if parse("0x{text}") is some((units, places)) {
+    expect parse(format(units, places)) == (units, places)
+  }
 }
 
 // The claims allow extra zeros and capitals. This pins the one spelling that machines exchange.
@@ -34,10 +45,15 @@ test "a number is written in lower case, with no zeros to spare" (
   digits: Int,
   place: u16,
   low: Int,
+  extra: u8,
 ) {
   units = Integer.from_int(digits).shl(place % 5000).add_int(low)
   sign = if units.negative { "-" } else { "" }
-  whole = units.magnitude.shr(2148).to_radix(16)
-  fraction = units.magnitude.low_bits(2148).to_radix(16).pad_start(537, '0')
-  expect format(units) == "{sign}0x{whole}.{fraction.trim_end_chars("0")}".trim_suffix(".")
+  for places in [0, 4 * Int(extra)] {
+    point = 2148 + places
+    whole = units.magnitude.shr(point).to_radix(16)
+    fraction = units.magnitude.low_bits(point).to_radix(16).pad_start(point / 4, '0')
+    expect format(units, places)
+      == "{sign}0x{whole}.{fraction.trim_end_chars("0")}".trim_suffix(".")
+  }
 }

@@ -88,6 +88,10 @@ pub spec data Fraction { numerator: Int, denominator: Int }
 
 pub spec fn exactly(units: Int) -> Fraction { Fraction { numerator: units, denominator: 1 } }
 
+pub spec fn over_power_of_two(numerator: Int, places: Int) -> Fraction {
+  Fraction { numerator, denominator: power(2, places) }
+}
+
 pub spec fn Fraction.is_same_as(self, other: Fraction) -> Bool {
   @numerator * other.denominator == other.numerator * @denominator
 }
@@ -98,6 +102,8 @@ pub spec fn Fraction.plus(self, other: Fraction) -> Fraction {
     denominator: @denominator * other.denominator,
   }
 }
+
+pub spec fn Fraction.negated(self) -> Fraction { Fraction { ..self, numerator: -@numerator } }
 
 // A number of units that needn't be whole: a numerator over a denominator, or the square root of
 // that.
@@ -312,20 +318,26 @@ pub spec fn are_leading_floats(floats: [F64], units: Int) -> Bool {
 }
 
 // What a text such as "-0x1f.8" is worth, in units, or none if it isn't a finite total's.
-pub spec fn units_of_text(text: [u8]) -> Int? {
+pub spec fn units_of_text(text: [u8]) -> Fraction? {
   if text.starts_with("0x") { return units_of_numeral(text[2..]) }
   if not text.starts_with("-0x") { return none }
   size = units_of_numeral(text[3..]) else return none
-  -size
+  size.negated()
 }
 
-// The same for the part after "0x". A unit is 16^-537.
-pub spec fn units_of_numeral(numeral: [u8]) -> Int? {
+// The same for the part after "0x". A unit is 16^-537, and digits below that can't end in a zero.
+pub spec fn units_of_numeral(numeral: [u8]) -> Fraction? {
   (whole, after_point) = numeral.cut('.')
   fraction = after_point else ['0']
-  if whole.size == 0 or fraction.size == 0 or fraction.size > 537 { return none }
+  if whole.size == 0 or fraction.size == 0 { return none }
+  if fraction.size > 537 and fraction.last() == '0' { return none }
   if not are_digits(whole) or not are_digits(fraction) { return none }
-  number_of(whole) * power(16, 537) + number_of(fraction) * power(16, 537 - fraction.size)
+  size = max(fraction.size, 537)
+  Fraction {
+    numerator: number_of(whole) * power(16, size)
+      + number_of(fraction) * power(16, size - fraction.size),
+    denominator: power(16, size - 537),
+  }
 }
 
 pub spec fn are_digits(text: [u8]) -> Bool {

@@ -3,8 +3,8 @@
 // A total is a whole number of units, rounded down, plus its tail. So adding a term never touches
 // the tail, and a total that has none costs no more for it.
 
-import big { Integer, Nat, power }
-import ./meaning { Fraction, exactly }
+import big { Integer, Nat }
+import ./meaning { Fraction, exactly, over_power_of_two }
 
 // A number from 0 up to 1, with its lowest limb first and the point above its last. The lowest limb
 // isn't zero, so each number has just one form.
@@ -12,7 +12,7 @@ pub type Tail { limbs: List<u64> }
   claim @limbs.size == 0 or @limbs[0] != 0
 
 pub spec fn Tail.value(self) -> Fraction {
-  Fraction { numerator: big.limbs_value(@limbs), denominator: power(2, 64 * @limbs.size) }
+  over_power_of_two(big.limbs_value(@limbs), 64 * @limbs.size)
 }
 
 pub fn Tail.zero() -> Tail { Tail { limbs: [] } }
@@ -34,7 +34,7 @@ pub fn Tail.joined_to(self, take units: Integer) -> Integer {
 pub fn split(take numerator: Integer, places: Size) -> (Integer, Tail) {
   claim exactly(result.0.value())
     .plus(result.1.value())
-    .is_same_as(Fraction { numerator: numerator.value(), denominator: power(2, places) })
+    .is_same_as(over_power_of_two(numerator.value(), places))
 
   if places == 0 { return (numerator, Tail.zero()) }
   units = numerator.shr(places)

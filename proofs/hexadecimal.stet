@@ -46,14 +46,20 @@ proof fn leading_zeros_add_nothing(digits: [u8], count: Int) {
 }
 
 proof fn point_is_placed(digits: [u8], whole: [u8], fraction: [u8]) {
-  require are_digits(digits), whole.size > 0, digits.size == whole.size + fraction_digits
-  require fraction.size <= fraction_digits, whole == digits[..whole.size]
-  require fraction == digits[whole.size..whole.size + fraction.size]
+  spec extra_digits = digits.size - whole.size - unit_digits
+
+  require are_digits(digits), whole.size > 0, extra_digits >= 0
+  require whole.size + fraction.size <= digits.size, whole == digits[..whole.size]
+  require fraction == digits[whole.size..whole.size + fraction.size], fraction.last() != '0'
   require every i in whole.size + fraction.size..digits.size { digits[i] == '0' }
 
-  claim if fraction.size == 0 { units_of_numeral(whole) == number_of(digits) }
+  spec exact = over_power_of_two(number_of(digits), 4 * extra_digits)
+  claim if fraction.size == 0 {
+    units_of_numeral(whole) is some(written) and written.is_same_as(exact)
+  }
+
   claim if fraction.size > 0 {
-    units_of_numeral(whole + ['.'] + fraction) == number_of(digits)
+    units_of_numeral(whole + ['.'] + fraction) is some(written) and written.is_same_as(exact)
   }
 
   digits_split(digits, whole.size)
