@@ -13,7 +13,7 @@ import ./bins
 import ./floats { Kind, binary_point, parts_of, smallest_float_position }
 import ./hexadecimal
 import ./meaning {
-  are_leading_floats, is_negligible, kind_of, kind_of_dot, kind_of_product, kind_of_terms,
+  are_leading_floats, exactly, is_negligible, kind_of, kind_of_dot, kind_of_product, kind_of_terms,
   units_of_dot, overflows, rounds_to, steps_of, substitute_for, underflows, units_of_sum,
 }
 import ./narrow
@@ -21,11 +21,15 @@ import ./proofs/lists
 import ./ratios
 import ./rounding
 import ./summary
+import ./tails { Tail }
+
+pub type Fraction = meaning.Fraction  // This is only for claims.
 
 pub type Overflow = rounding.Overflow
 pub type Summary = summary.Summary
 
-// The total has digits below 2^-1074, which no float can carry. Only products can leave those.
+// The total has digits below 2^-1074, which no float can carry. Only products and
+// factors can leave those.
 pub data Underflow {}
 
 Underflow is Shown {
@@ -91,14 +95,24 @@ pub fn dot(left: [F64], right: [F64], direction: Round = :half_even) -> F64 fail
   total.round(direction)
 }
 
-// An exact running total, which takes about a kilobyte. It has no largest value.
+// An exact running total, which takes about a kilobyte. It has no largest value and no smallest
+// digit, and grows if it needs to.
 //
 // Infinities and NaNs act as they do in float addition. Once a total has taken one it's never
-// finite again, and `finite_part` no longer counts.
-pub type Total { finite_part: Accumulator, kind: Kind }
+// finite again, and `finite_part` and `tail` no longer count.
+pub type Total { finite_part: Accumulator, tail: Tail, kind: Kind }
 
 // The exact value of a finite total, in units of 2^-2148.
+pub spec fn Total.value(self) -> Fraction { exactly(@units()).plus(@tail.value()) }
+
+// That value rounded down, which only changes it if it has digits below one unit.
 pub spec fn Total.units(self) -> Int { @finite_part.value() }
+
+// A whole number of units that rounds to the same floats as the exact value, as proved.stet shows.
+// Its last bit is set if any digits were dropped.
+internal spec fn Total.rounding_units(self) -> Int {
+  if @is_whole() or @units() % 2 != 0 { @units() } else { @units() + 1 }
+}
 
 // Whether a total is finite, and if it isn't, which infinity or NaN it is.
 internal spec fn Total.which_kind(self) -> Kind { @kind }
@@ -106,14 +120,23 @@ internal spec fn Total.which_kind(self) -> Kind { @kind }
 // Returns a total of zero.
 pub fn Total.new() -> Total {
   claim never panics
-  claim result.is_finite() and result.units() == 0
+  claim result.is_finite() and result.is_whole() and result.units() == 0
 
-  Total { finite_part: Accumulator.new(), kind: :finite }
+  Total { finite_part: Accumulator.new(), tail: Tail.zero(), kind: :finite }
+}
+
+// Returns a total of numerator / 2^places units.
+fn Total.from_fraction(take numerator: Integer, places: Size) -> Total {
+  claim result.is_finite()
+  claim result.value().is_same_as(meaning.over_power_of_two(numerator.value(), places))
+
+  (units, tail) = tails.split(numerator, places)
+  Total { finite_part: Accumulator.from_integer(units), tail, kind: :finite }
 }
 
 pub fn Total.of(terms: [F64]) -> Total {
   claim never panics
-  claim result.kind == kind_of_terms(terms)
+  claim result.kind == kind_of_terms(terms) and result.is_whole()
   claim result.is_finite() == terms.all(x => x.is_finite())
   claim if result.is_finite() { result.units() == units_of_sum(terms) }
 
@@ -126,6 +149,7 @@ pub fn Total.add(edit self, x: F64) {
   claim never panics
   claim @is_finite() == ((old self).is_finite() and x.is_finite())
   claim @kind == (old @kind).plus(kind_of(x))
+  claim @tail == old @tail
   claim if x.is_finite() { @units() == (old self).units() + meaning.units_of(x) }
 
   if parts_of(x) is some(parts) {
@@ -140,6 +164,7 @@ pub fn Total.subtract(edit self, x: F64) {
   claim never panics
   claim @is_finite() == ((old self).is_finite() and x.is_finite())
   claim @kind == (old @kind).plus(kind_of(x).negated())
+  claim @tail == old @tail
   claim if x.is_finite() { @units() == (old self).units() - meaning.units_of(x) }
 
   @add(-x)
@@ -150,6 +175,7 @@ pub fn Total.add_product(edit self, a: F64, b: F64) {
   claim never panics
   claim @is_finite() == ((old self).is_finite() and a.is_finite() and b.is_finite())
   claim @kind == (old @kind).plus(kind_of_product(a, b))
+  claim @tail == old @tail
   claim if a.is_finite() and b.is_finite() {
     @units() == (old self).units() + steps_of(a) * steps_of(b)
   }
@@ -170,6 +196,7 @@ pub fn Total.subtract_product(edit self, a: F64, b: F64) {
   claim never panics
   claim @is_finite() == ((old self).is_finite() and a.is_finite() and b.is_finite())
   claim @kind == (old @kind).plus(kind_of_product(a, b).negated())
+  claim @tail == old @tail
   claim if a.is_finite() and b.is_finite() {
     @units() == (old self).units() - steps_of(a) * steps_of(b)
   }
@@ -182,6 +209,7 @@ pub fn Total.add_all(edit self, terms: [F64]) {
   claim never panics
   claim @is_finite() == ((old self).is_finite() and terms.all(x => x.is_finite()))
   claim @kind == (old @kind).plus(kind_of_terms(terms))
+  claim @tail == old @tail
   claim if @is_finite() { @units() == (old self).units() + units_of_sum(terms) }
 
   done = if terms.size < min_vector_size { 0 } else { narrow.add_leading(edit @finite_part, terms) }
@@ -206,6 +234,7 @@ pub fn Total.add_dot(edit self, left: [F64], right: [F64]) {
   claim @is_finite()
     == ((old self).is_finite() and left.all(x => x.is_finite()) and right.all(x => x.is_finite()))
   claim @kind == (old @kind).plus(kind_of_dot(left, right))
+  claim @tail == old @tail
   claim if @is_finite() { @units() == (old self).units() + units_of_dot(left, right) }
 
   proof lists.when_a_dot_is_finite(left, right)
@@ -233,9 +262,12 @@ pub fn Total.merge(edit self, other: Total) {
   claim never panics
   claim @is_finite() == ((old self).is_finite() and other.is_finite())
   claim @kind == (old @kind).plus(other.kind)
-  claim @units() == (old self).units() + other.units()
+  claim @value().is_same_as((old self).value().plus(other.value()))
+  claim if other.is_whole() {
+    @units() == (old self).units() + other.units() and @tail == old @tail
+  }
 
-  @finite_part.merge(other.finite_part, negate: false)
+  @merge_value(other, negate: false)
   @kind = @kind.plus(other.kind)
 }
 
@@ -244,21 +276,56 @@ pub fn Total.subtract_total(edit self, other: Total) {
   claim never panics
   claim @is_finite() == ((old self).is_finite() and other.is_finite())
   claim @kind == (old @kind).plus(other.kind.negated())
-  claim @units() == (old self).units() - other.units()
+  claim @value().is_same_as((old self).value().plus(other.value().negated()))
+  claim if other.is_whole() {
+    @units() == (old self).units() - other.units() and @tail == old @tail
+  }
 
-  @finite_part.merge(other.finite_part, negate: true)
+  @merge_value(other, negate: true)
   @kind = @kind.plus(other.kind.negated())
+}
+
+inline fn Total.merge_value(edit self, other: Total, negate: Bool) {
+  if other.is_whole() {
+    @finite_part.merge(other.finite_part, negate)
+  } else {
+    (own, others) = @common_numerators(other)
+    numerator = if negate { own.sub(others) } else { own.add(others) }
+    places = @tail.places() + other.tail.places()
+    self = Total { ..Total.from_fraction(numerator, places), kind: @kind }
+  }
 }
 
 // Returns false if any term was an infinity or a NaN. A finite total may still be too large to
 // round.
 pub fn Total.is_finite(self) -> Bool { @kind == :finite }
 
-// Returns a finite total's exact value, in units.
-internal fn Total.to_integer(self) -> Integer {
-  claim result.value() == @units()
+// Whether it has no digits below one unit.
+internal fn Total.is_whole(self) -> Bool { @tail.is_zero() }
 
-  @finite_part.to_integer()
+// Returns a finite total's exact value in units, as a numerator over 2^tail.places().
+internal fn Total.numerator(self) -> Integer {
+  claim result.value() == @value().numerator
+  claim if @is_whole() { result.value() == @units() }
+
+  @tail.joined_to(@finite_part.to_integer())
+}
+
+// Returns both totals' numerators, over the product of their denominators.
+fn Total.common_numerators(self, other: Total) -> (Integer, Integer) {
+  claim result.0.value() == @value().numerator * other.value().denominator
+  claim result.1.value() == other.value().numerator * @value().denominator
+
+  if @is_whole() and other.is_whole() { return (@numerator(), other.numerator()) }
+  (@numerator().shl(other.tail.places()), other.numerator().shl(@tail.places()))
+}
+
+// A unit is far below any float, so rounding only needs to know whether there's a tail.
+fn Total.stand_in(self) -> Integer {
+  claim result.value() == @rounding_units()
+
+  units = @finite_part.to_integer()
+  if @is_whole() or units.magnitude.is_odd() { units } else { units.add_int(1) }
 }
 
 // Returns the total as a float, rounded once. By default that's the nearest float. `:floor` and
@@ -267,15 +334,15 @@ internal fn Total.to_integer(self) -> Integer {
 // It fails only if the total is finite and the rounded result is too large for a float.
 pub fn Total.round(self, direction: Round = :half_even) -> F64 fails Overflow {
   claim never panics
-  claim fails == (@is_finite() and overflows(@units(), direction))
-  claim if succeeds and @is_finite() { rounds_to(@units(), direction, result) }
+  claim fails == (@is_finite() and overflows(@rounding_units(), direction))
+  claim if succeeds and @is_finite() { rounds_to(@rounding_units(), direction, result) }
   claim if succeeds { kind_of(result) == @kind }
   claim if fails Overflow { substitute } {
-    identical(substitute, substitute_for(@units(), direction))
+    identical(substitute, substitute_for(@rounding_units(), direction))
   }
 
   match @kind {
-    :finite => rounding.to_float(@finite_part.to_integer(), direction)
+    :finite => rounding.to_float(@stand_in(), direction)
     :infinity => F64.infinity()
     :negative_infinity => -F64.infinity()
     :nan => F64.nan()
@@ -287,19 +354,19 @@ pub fn Total.round(self, direction: Round = :half_even) -> F64 fails Overflow {
 // Infinities and NaNs divide as floats do, except that a finite total over an infinity is +0.0.
 pub fn Total.divided_by(self, divisor: Total, direction: Round = :half_even) -> F64
     fails Overflow | Undefined {
-  spec answer = meaning.quotient_of(@kind, @units(), divisor.kind, divisor.units())
+  spec answer = meaning.quotient_of(@kind, @value(), divisor.kind, divisor.value())
   claim never panics
   claim if succeeds { answer.rounds_to(direction, result) }
   claim if fails Overflow { substitute } { answer.overflows_to(direction, substitute) }
   claim if fails Undefined(reason) { answer.is_undefined_by(reason) }
 
-  denominator = divisor.finite_part.to_integer()
+  (dividend, denominator) = @common_numerators(divisor)
   if divisor.is_finite() and denominator.is_zero() { fail Undefined.division_by_zero }
 
   match (@kind, divisor.kind) {
     (:finite, :finite) => {
       // The totals' units cancel, so the shift puts the quotient back in units.
-      shifted = @finite_part.to_integer().shl(binary_point)
+      shifted = dividend.shl(binary_point)
       numerator = if denominator.negative { shifted.neg() } else { shifted }
       ratios.round_quotient(numerator, denominator.magnitude, direction)
     }
@@ -316,7 +383,7 @@ pub fn Total.divided_by(self, divisor: Total, direction: Round = :half_even) -> 
 
 // Returns the total's square root, rounded once. It's undefined if the total is below zero.
 pub fn Total.sqrt(self, direction: Round = :half_even) -> F64 fails Overflow | Undefined {
-  spec answer = meaning.root_of(@kind, @units())
+  spec answer = meaning.root_of(@kind, @value())
   claim never panics
   claim if succeeds { answer.rounds_to(direction, result) }
   claim if fails Overflow { substitute } { answer.overflows_to(direction, substitute) }
@@ -324,9 +391,10 @@ pub fn Total.sqrt(self, direction: Round = :half_even) -> F64 fails Overflow | U
 
   match @kind {
     :finite => {
-      units = @finite_part.to_integer()
-      if units.negative { fail Undefined.negative_root }
-      ratios.round_root(units.magnitude.shl(binary_point), Nat.from_u64(1), direction)
+      numerator = @numerator()
+      if numerator.negative { fail Undefined.negative_root }
+      denominator = Nat.from_u64(1).shl(@tail.places())
+      ratios.round_root(numerator.magnitude.shl(binary_point), denominator, direction)
     }
     :infinity => F64.infinity()
     :negative_infinity => fail Undefined.negative_root
@@ -338,16 +406,17 @@ pub fn Total.sqrt(self, direction: Round = :half_even) -> F64 fails Overflow | U
 // each of the others is the nearest float to what's left. Zero has none, and a total that isn't
 // finite has just its infinity or NaN.
 pub fn Total.to_floats(self) -> List<F64> fails Overflow | Underflow {
-  spec is_too_large = @is_finite() and overflows(@units(), :half_even)
+  spec is_too_large = @is_finite() and overflows(@rounding_units(), :half_even)
   claim never panics
   claim (fails Overflow { .. }) == is_too_large
   claim if fails Overflow { substitute } {
-    identical(substitute, substitute_for(@units(), :half_even))
+    identical(substitute, substitute_for(@rounding_units(), :half_even))
   }
 
-  claim (fails Underflow {}) == (@is_finite() and not is_too_large and underflows(@units()))
+  claim (fails Underflow {})
+    == (@is_finite() and not is_too_large and underflows(@rounding_units()))
   claim if succeeds and @is_finite() {
-    units_of_sum(result) == @units() and are_leading_floats(result, @units())
+    @is_whole() and units_of_sum(result) == @units() and are_leading_floats(result, @units())
   }
 
   claim if succeeds { result.size <= max_floats }
@@ -357,8 +426,8 @@ pub fn Total.to_floats(self) -> List<F64> fails Overflow | Underflow {
 
   var rest = copy self
   floats = rest.remove_floats(max_floats)
-  proof if @is_finite() { only_underflow_is_left(@units(), floats) }
-  if @is_finite() and not rest.finite_part.to_integer().is_zero() { fail Underflow {} }
+  proof if @is_finite() { only_underflow_is_left(@rounding_units(), floats) }
+  if @is_finite() and not rest.stand_in().is_zero() { fail Underflow {} }
   floats
 }
 
@@ -366,15 +435,15 @@ pub fn Total.to_floats(self) -> List<F64> fails Overflow | Underflow {
 // including any that are too small for a float. A count of 2 gives a double-double.
 pub fn Total.leading_floats(self, count: Size) -> List<F64> fails Overflow {
   claim never panics
-  claim fails == (count > 0 and @is_finite() and overflows(@units(), :half_even))
+  claim fails == (count > 0 and @is_finite() and overflows(@rounding_units(), :half_even))
   claim if fails Overflow { substitute } {
-    identical(substitute, substitute_for(@units(), :half_even))
+    identical(substitute, substitute_for(@rounding_units(), :half_even))
   }
 
   claim if succeeds { result.size <= count }
   claim if succeeds and @is_finite() {
-    are_leading_floats(result, @units())
-      and (result.size == count or is_negligible(@units() - units_of_sum(result)))
+    are_leading_floats(result, @rounding_units())
+      and (result.size == count or is_negligible(@rounding_units() - units_of_sum(result)))
   }
 
   claim if count > 0 and not @is_finite() {
@@ -386,7 +455,7 @@ pub fn Total.leading_floats(self, count: Size) -> List<F64> fails Overflow {
 }
 
 fn Total.remove_floats(edit self, count: Size) -> List<F64> fails Overflow {
-  spec whole = (old self).units()
+  spec whole = (old self).rounding_units()
   spec was_finite = (old self).is_finite()
   claim never panics
   claim fails == (count > 0 and was_finite and overflows(whole, :half_even))
@@ -396,11 +465,11 @@ fn Total.remove_floats(edit self, count: Size) -> List<F64> fails Overflow {
 
   claim if succeeds { result.size <= min(count, max_floats) }
   claim if succeeds and was_finite {
-    units_of_sum(result) + @units() == whole and are_leading_floats(result, whole)
+    units_of_sum(result) + @rounding_units() == whole and are_leading_floats(result, whole)
   }
 
   claim if succeeds and was_finite and (result.size < count or result.size == max_floats) {
-    is_negligible(@units())
+    is_negligible(@rounding_units())
   }
 
   claim if count > 0 and not was_finite {
@@ -410,16 +479,17 @@ fn Total.remove_floats(edit self, count: Size) -> List<F64> fails Overflow {
   var floats = List<F64>()
   for taken in 0..count {
     invariant floats.size == taken <= max_floats and @kind == old @kind
-    invariant units_of_sum(floats) + @units() == whole and are_leading_floats(floats, whole)
+    invariant units_of_sum(floats) + @rounding_units() == whole
+      and are_leading_floats(floats, whole)
 
     // What's left shrinks by 53 places with each float, which is why `max_floats` are enough.
     invariant if taken > 0 {
-      was_finite and not overflows(whole, :half_even) and fits_after(taken, @units())
+      was_finite and not overflows(whole, :half_even) and fits_after(taken, @rounding_units())
     }
 
-    proof if taken > 0 { the_rest_never_overflows(taken, @units()) }
+    proof if taken > 0 { the_rest_never_overflows(taken, @rounding_units()) }
     nearest = @round()
-    proof if was_finite { the_rest_shrinks(taken, @units(), nearest) }
+    proof if was_finite { the_rest_shrinks(taken, @rounding_units(), nearest) }
     if nearest == 0.0 { break }
     floats.push(nearest)
     if not @is_finite() { break }
@@ -433,15 +503,15 @@ fn Total.remove_floats(edit self, count: Size) -> List<F64> fails Overflow {
 // rounding. Returns none if either is NaN.
 pub fn Total.compare(self, other: Total) -> Int? {
   claim never panics
-  claim if @is_finite() and other.is_finite() {
-    result == if @units() < other.units() { -1 } else if @units() == other.units() { 0 } else { 1 }
-  }
-
+  claim if @is_finite() and other.is_finite() { result == @value().compare(other.value()) }
   claim (result is none) == (@kind == :nan or other.kind == :nan)
 
   match (@kind, other.kind) {
     (:nan, _) | (_, :nan) => none
-    (:finite, :finite) => @finite_part.to_integer().compare(other.finite_part.to_integer())
+    (:finite, :finite) => {
+      (own, others) = @common_numerators(other)
+      own.compare(others)
+    }
     (:infinity, :infinity) | (:negative_infinity, :negative_infinity) => 0
     (:infinity, _) | (_, :negative_infinity) => 1
     (:negative_infinity, _) | (_, :infinity) => -1
@@ -452,7 +522,8 @@ pub fn Total.compare(self, other: Total) -> Int? {
 Total is Equal {
   fn equals(self, other: Total) -> Bool {
     claim never panics
-    claim result == (@kind == other.kind and (not @is_finite() or @units() == other.units()))
+    claim result
+      == (@kind == other.kind and (not @is_finite() or @value().is_same_as(other.value())))
 
     @kind == other.kind and (@kind == :nan or @compare(other) == 0)
   }
@@ -466,10 +537,10 @@ pub Total is Shown, FromText {
   fn text(self) -> Text {
     claim never panics
     claim @is_written_as(result)
-    claim if @is_finite() { result == hexadecimal.format(@finite_part.to_integer()) }
+    claim if @is_finite() { result == hexadecimal.format(@numerator(), @tail.places()) }
 
     match @kind {
-      :finite => hexadecimal.format(@finite_part.to_integer())
+      :finite => hexadecimal.format(@numerator(), @tail.places())
       :infinity => "inf"
       :negative_infinity => "-inf"
       :nan => "nan"
@@ -481,7 +552,7 @@ pub Total is Shown, FromText {
 
 internal spec fn Total.is_written_as(self, text: [u8]) -> Bool {
   match @kind {
-    :finite => meaning.units_of_text(text) == meaning.exactly(@units())
+    :finite => meaning.units_of_text(text) is some(written) and written.is_same_as(@value())
     :infinity => text == "inf"
     :negative_infinity => text == "-inf"
     :nan => text == "nan"
@@ -500,10 +571,10 @@ pub fn Total.parse(text: Str) -> Total? {
     "-inf" => :negative_infinity
     "nan" => :nan
     else => {
-      some((units, 0)) = hexadecimal.parse(text) else return none
-      return Total { finite_part: Accumulator.from_integer(units), kind: :finite }
+      (numerator, places) = try hexadecimal.parse(text)
+      return Total.from_fraction(numerator, places)
     }
   }
 
-  Total { finite_part: Accumulator.new(), kind }
+  Total { ..Total.new(), kind }
 }

@@ -430,3 +430,101 @@ test "zero, infinity and NaN are their own roots, and nothing below zero has one
 }
 
 expect "{Undefined.negative_root}" == "the square root is undefined, since the total is below zero"
+
+// A total with digits below one unit, for generated tests. It's a total of floats and products,
+// plus digits / 2^places units.
+type Fine { steps: List<Step>, digits: i16, places: u8 }
+
+// The model counts these in units of 2^-2404.
+const fine_places = 256
+
+fn Fine.model(self) -> Integer {
+  model_after(@steps).shl(fine_places).add(Integer.from_int(@digits).shl(fine_places - @places))
+}
+
+// Spells out numerator / 2^places units, where the places are a multiple of four.
+fn model_text(numerator: Integer, places: Size) -> Text {
+  point = 2148 + places
+  whole = numerator.magnitude.shr(point).to_radix(16)
+  fraction = numerator.magnitude.low_bits(point).to_radix(16).pad_start(point / 4, '0')
+  "{if numerator.negative { "-" } else { "" }}0x{whole}.{fraction.trim_end_chars("0")}".trim_suffix(
+    "."
+  )
+}
+
+fn parsed(text: Str) -> Total { Total.parse(text) else panic("this test's text is valid") }
+
+fn Fine.total(self) -> Total { parsed(model_text(@model(), fine_places)) }
+
+// Checks each way to read a total that should be numerator / 2^places units.
+fn expect_to_hold(total: Total, numerator: Integer, places: Size, direction: Round) {
+  denominator = Integer.from_int(1).shl(places)
+  report = Report { total }
+  expect "{total}" == model_text(numerator, places)
+  expect Total.parse("{total}") == total
+  expect json.try_decode<Report>(json.encode(report)) == report
+  expect bytes.try_decode<Report>(bytes.encode(report)) == report
+  expect total.compare(Total.new()) == numerator.sign()
+  expect total.bits(direction) == quotient_bits(numerator, denominator, direction)
+  if numerator.negative {
+    expect total.sqrt(direction) fails Undefined.negative_root
+  } else {
+    bits: u64? = total.sqrt(direction).bits() catch Overflow(_) { none }
+    expect bits == root_bits(numerator.shl(2148), denominator, direction)
+  }
+}
+
+test "digits below one unit survive adding, merging and subtracting" (
+  a: Fine,
+  b: Fine,
+  c: Fine,
+  x: Sample,
+  direction: Round,
+) {
+  var total = a.total()
+  total.merge(b.total())
+  total.add(x.float())
+  total.subtract_total(c.total())
+  expected = a.model().add(b.model()).add(units_of(x.float()).shl(fine_places)).sub(c.model())
+  expect_to_hold(total, expected, fine_places, direction)
+}
+
+test "digits below one unit count in comparisons and quotients" (
+  shared: List<Step>,
+  a: Fine,
+  b: Fine,
+  direction: Round,
+) {
+  for (left, right) in [(a, b), (Fine { ..a, steps: shared }, Fine { ..b, steps: shared })] {
+    expect left.total().compare(right.total()) == left.model().compare(right.model())
+    expect (left.total() == right.total()) == (left.model() == right.model())
+    if right.model().is_zero() { continue }
+    bits: u64? = left.total().divided_by(right.total(), direction).bits() catch Overflow(_) { none }
+    expect bits == quotient_bits(left.model().shl(2148), right.model(), direction)
+  }
+}
+
+// A sixteenth of a unit.
+fn speck() -> Total { parsed("0x0.{"0".repeat(537)}1") }
+
+test "a digit below one unit breaks a tie, and is too small for the list of floats" {
+  half = F64.epsilon() / 2.0
+  var above = one_by_one([1.0, half]), below = one_by_one([1.0, half])
+  above.merge(speck())
+  below.subtract_total(speck())
+  expect above.round(:half_down) == 1.0 + F64.epsilon() and below.round(:half_up) == 1.0
+  expect above.leading_floats(9) == [1.0 + F64.epsilon(), -half]
+  expect below.leading_floats(9) == [1.0, half]
+  expect above.to_floats() fails Underflow {}
+  expect below.to_floats() fails Underflow {}
+  expect speck().to_floats() fails Underflow {}
+
+  above.merge(below)
+  expect above.to_floats() == [2.0, F64.epsilon()]
+}
+
+test "merging digits below one unit leaves an infinity as it is" {
+  var total = one_by_one([-infinity])
+  total.merge(speck())
+  expect total == one_by_one([-infinity])
+}

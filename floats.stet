@@ -1,7 +1,7 @@
 // How an F64 is laid out, and where its digits belong in a total.
 //
-// A total is a whole number of units. The unit is 2^-2148, the square of the smallest float, so
-// every float and every product of two floats is a whole number of them.
+// A total is counted in units. The unit is 2^-2148, the square of the smallest float, so every
+// float and every product of two floats is a whole number of them.
 
 import big { power }
 import ./accumulator { Piece }

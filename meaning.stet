@@ -105,6 +105,11 @@ pub spec fn Fraction.plus(self, other: Fraction) -> Fraction {
 
 pub spec fn Fraction.negated(self) -> Fraction { Fraction { ..self, numerator: -@numerator } }
 
+pub spec fn Fraction.compare(self, other: Fraction) -> Int {
+  if @is_same_as(other) { return 0 }
+  if @numerator * other.denominator < other.numerator * @denominator { -1 } else { 1 }
+}
+
 // A number of units that needn't be whole: a numerator over a denominator, or the square root of
 // that.
 pub spec data Real { numerator: Int, denominator: Int, is_root: Bool }
@@ -177,8 +182,15 @@ pub spec fn Answer.is_undefined_by(self, reason: Undefined) -> Bool {
   self is :undefined(expected) and expected == reason
 }
 
-// A total's units only count if its kind is `:finite`.
-pub spec fn quotient_of(kind: Kind, units: Int, divisor_kind: Kind, divisor: Int) -> Answer {
+// A total's value only counts if its kind is `:finite`.
+pub spec fn quotient_of(
+  kind: Kind,
+  value: Fraction,
+  divisor_kind: Kind,
+  divisor_value: Fraction,
+) -> Answer {
+  units = value.numerator * divisor_value.denominator
+  divisor = divisor_value.numerator * value.denominator
   if divisor_kind == :finite and divisor == 0 { return :undefined(:division_by_zero) }
   if kind == :nan or divisor_kind == :nan { return :not_finite(:nan) }
   if divisor_kind != :finite {
@@ -195,12 +207,13 @@ pub spec fn quotient_of(kind: Kind, units: Int, divisor_kind: Kind, divisor: Int
   :number(if divisor > 0 { ratio(scaled, divisor) } else { ratio(-scaled, -divisor) })
 }
 
-pub spec fn root_of(kind: Kind, units: Int) -> Answer {
-  if kind == :negative_infinity or kind == :finite and units < 0 {
+pub spec fn root_of(kind: Kind, value: Fraction) -> Answer {
+  if kind == :negative_infinity or kind == :finite and value.numerator < 0 {
     return :undefined(:negative_root)
   }
 
-  if kind == :finite { :number(root(units * power(2, 2148), 1)) } else { :not_finite(kind) }
+  if kind != :finite { return :not_finite(kind) }
+  :number(root(value.numerator * power(2, 2148), value.denominator))
 }
 
 // A summary's count, and the kind and units of its sum and of its sum of squares.
@@ -356,8 +369,10 @@ pub spec fn count_of_text(text: [u8]) -> Int? {
   if text.starts_with("-") { -value_of_digits(digits, 10) } else { value_of_digits(digits, 10) }
 }
 
-pub spec fn is_totals_text(text: [u8]) -> Bool {
-  units_of_text(text) is not none or text == "inf" or text == "-inf" or text == "nan"
+// Whether a text is a total's, with no digits below one unit.
+pub spec fn is_whole_totals_text(text: [u8]) -> Bool {
+  if units_of_text(text) is some(written) { return written.denominator == 1 }
+  text == "inf" or text == "-inf" or text == "nan"
 }
 
 // What's before a text's first space, between that and the second, and after the second.

@@ -6,7 +6,7 @@ import big { Integer, Nat }
 import ./exactsum { Overflow, Total, Undefined }
 import ./floats { binary_point }
 import ./meaning {
-  Series, count_of_text, is_totals_text, ratio, series_of, series_of_one, three_fields,
+  Series, count_of_text, is_whole_totals_text, ratio, series_of, series_of_one, three_fields,
 }
 import ./ratios
 
@@ -17,6 +17,8 @@ pub type Summary {
   pub readonly sum: Total,
   pub readonly sum_of_squares: Total,
 }
+  // Summaries aren't multiplied, so their totals have no digits below one unit.
+  claim @sum.is_whole() and @sum_of_squares.is_whole()
 
 // Summaries are equal when all three parts are.
 Summary is Equal
@@ -108,7 +110,7 @@ pub fn Summary.mean(self, direction: Round = :half_even) -> F64 fails Overflow |
 
   if @count.sign() <= 0 { fail Undefined.count_below_one }
   if not @sum.is_finite() { return @sum.round() }
-  ratios.round_quotient(@sum.to_integer(), @count.magnitude, direction)
+  ratios.round_quotient(@sum.numerator(), @count.magnitude, direction)
 }
 
 // Returns (Q - S²/n) / n, rounded once, for the count n, the sum S and the sum of squares Q.
@@ -194,7 +196,7 @@ fn Summary.exact_variance(self, basis: Basis) -> (Nat, Nat)? fails Undefined {
   if divisor.sign() <= 0 { fail basis.too_few }
   if not @sum.is_finite() or not @sum_of_squares.is_finite() { return none }
 
-  (sum, squares) = (@sum.to_integer(), @sum_of_squares.to_integer())
+  (sum, squares) = (@sum.numerator(), @sum_of_squares.numerator())
   numerator = @count.mul(squares).shl(binary_point).sub(sum.mul(sum))
   proof numerator.magnitude.equals_by_value(Nat.zero())
   if numerator.negative { fail Undefined.negative_variance }
@@ -227,23 +229,32 @@ spec fn Summary.is_written_as(self, text: [u8]) -> Bool {
     and @sum_of_squares.is_written_as(sum_of_squares)
 }
 
-// Reads a summary's text, with any count and any two totals. Returns none for anything else.
+// Reads a summary's text, with any count and any two totals that have no digits below 2^-2148.
+// Returns none for anything else.
 pub fn Summary.parse(text: Str) -> Summary? {
   claim never panics except ["deep recursion"]
   claim (result is not none)
     == (three_fields(text) is some((first, second, third))
       and count_of_text(first) is not none
-      and is_totals_text(second)
-      and is_totals_text(third))
+      and is_whole_totals_text(second)
+      and is_whole_totals_text(third))
   claim if result is some(summary) { summary.is_written_as(text) }
 
   (count, totals) = text.cut(' ')
   (sum, sum_of_squares) = (try totals).cut(' ')
   Summary {
     count: try parse_count(count),
-    sum: try Total.parse(sum),
-    sum_of_squares: try Total.parse(try sum_of_squares),
+    sum: try parse_total(sum),
+    sum_of_squares: try parse_total(try sum_of_squares),
   }
+}
+
+fn parse_total(text: Str) -> Total? {
+  claim (result is not none) == is_whole_totals_text(text)
+  claim if result is some(total) { total.is_whole() and total.is_written_as(text) }
+
+  total = try Total.parse(text)
+  if total.is_whole() { total } else { none }
 }
 
 // `Integer.parse_decimal` would take a plus sign, and by default it limits the number of digits.

@@ -165,6 +165,9 @@ test "text, JSON and bytes refuse what isn't a summary's" {
     "2\t0x4\t0xa",
     "2 0x4 0xa\n",
     "٢ 0x4 0xa",
+    "2 0x4.{"0".repeat(537)}1 0xa",
+    "2 0x4 0xa.{"0".repeat(537)}1",
+    "2 0x4.{"0".repeat(538)} 0xa",
   )
 
   raw = RawReport { summary: text }

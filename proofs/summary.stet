@@ -7,7 +7,7 @@ proof fn count_reads_back(count: Int) {
 }
 
 proof fn totals_text_has_no_space(text: [u8]) {
-  require is_totals_text(text)
+  require is_whole_totals_text(text)
 
   claim not text.has(' ')
 }
