@@ -28,8 +28,8 @@ pub type Fraction = meaning.Fraction  // This is only for claims.
 pub type Overflow = rounding.Overflow
 pub type Summary = summary.Summary
 
-// The total has digits below 2^-1074, which no float can carry. Only products and
-// factors can leave those.
+// The total has digits below 2^-1074, which no float can carry. Only products and factors can
+// leave those.
 pub data Underflow {}
 
 Underflow is Shown {
@@ -296,8 +296,30 @@ inline fn Total.merge_value(edit self, other: Total, negate: Bool) {
   }
 }
 
-// Returns false if any term was an infinity or a NaN. A finite total may still be too large to
-// round.
+// Multiplies the total by the factor, keeping every digit. So each call can lengthen the total by
+// as many digits as the factor has.
+//
+// Infinities and NaNs multiply as floats do. A finite total counts as finite however large, and as
+// nonzero however small.
+pub fn Total.multiply(edit self, factor: F64) {
+  claim never panics
+  claim @is_finite() == ((old self).is_finite() and factor.is_finite())
+  claim @kind == meaning.kind_of_multiple(old @kind, (old self).value(), factor)
+  claim if @is_finite() { @value().is_same_as((old self).value().times(factor)) }
+
+  if @is_finite() and parts_of(factor) is some(parts) {
+    product = @numerator().mul_int(parts.significand).shl(parts.scale)
+    self = Total.from_fraction(product, @tail.places() + smallest_float_position)
+  } else {
+    // The result isn't finite, so any float will do that has the total's sign, and is zero only if
+    // the total is.
+    rounded = @round(:up) catch overflow { overflow.substitute }
+    @kind = Kind.of(rounded * factor)
+  }
+}
+
+// Returns false if any term or factor was an infinity or a NaN. A finite total may still be too
+// large to round.
 pub fn Total.is_finite(self) -> Bool { @kind == :finite }
 
 // Whether it has no digits below one unit.

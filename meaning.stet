@@ -105,6 +105,11 @@ pub spec fn Fraction.plus(self, other: Fraction) -> Fraction {
 
 pub spec fn Fraction.negated(self) -> Fraction { Fraction { ..self, numerator: -@numerator } }
 
+// The factor has to be finite.
+pub spec fn Fraction.times(self, factor: F64) -> Fraction {
+  Fraction { numerator: @numerator * steps_of(factor), denominator: @denominator * power(2, 1074) }
+}
+
 pub spec fn Fraction.compare(self, other: Fraction) -> Int {
   if @is_same_as(other) { return 0 }
   if @numerator * other.denominator < other.numerator * @denominator { -1 } else { 1 }
@@ -205,6 +210,15 @@ pub spec fn quotient_of(
 
   scaled = units * power(2, 2148)
   :number(if divisor > 0 { ratio(scaled, divisor) } else { ratio(-scaled, -divisor) })
+}
+
+// The kind of a total times a factor. The value only counts if the total's kind is `:finite`.
+pub spec fn kind_of_multiple(kind: Kind, value: Fraction, factor: F64) -> Kind {
+  if kind == :finite and kind_of(factor) == :finite { return :finite }
+  if kind == :nan or kind_of(factor) == :nan { return :nan }
+  if kind == :finite and value.numerator == 0 or size_bits(factor) == 0 { return :nan }
+  is_negative = kind == :negative_infinity or kind == :finite and value.numerator < 0
+  if is_negative == has_minus(factor) { :infinity } else { :negative_infinity }
 }
 
 pub spec fn root_of(kind: Kind, value: Fraction) -> Answer {

@@ -52,6 +52,7 @@ fn main() {
     total.subtract(x)
     total.add_product(x, right[at])
     total.subtract_product(x, right[at])
+    total.multiply(x)
   }
 
   for arg in args {
