@@ -108,8 +108,11 @@ pub spec fn Total.value(self) -> Fraction { exactly(@units()).plus(@tail.value()
 // That value rounded down, which only changes it if it has digits below one unit.
 pub spec fn Total.units(self) -> Int { @finite_part.value() }
 
-// A whole number of units that rounds to the same floats as the exact value, as proved.stet shows.
-// Its last bit is set if any digits were dropped.
+// What's left of that value, which is below one unit.
+internal spec fn Total.rest(self) -> Fraction { @tail.value() }
+
+// A whole number of units that rounds to the same floats as the exact value, as proved_tails.stet
+// shows. Its last bit is set if any digits were dropped.
 internal spec fn Total.rounding_units(self) -> Int {
   if @is_whole() or @units() % 2 != 0 { @units() } else { @units() + 1 }
 }
@@ -286,12 +289,24 @@ pub fn Total.subtract_total(edit self, other: Total) {
 }
 
 inline fn Total.merge_value(edit self, other: Total, negate: Bool) {
+  claim @kind == old @kind
+  claim @value().is_same_as(
+    (old self).value().plus(if negate { other.value().negated() } else { other.value() })
+  )
+  claim if other.is_whole() {
+    @units() == (old self).units() + (if negate { -other.units() } else { other.units() })
+      and @tail == old @tail
+  }
+
   if other.is_whole() {
     @finite_part.merge(other.finite_part, negate)
   } else {
     (own, others) = @common_numerators(other)
     numerator = if negate { own.sub(others) } else { own.add(others) }
     places = @tail.places() + other.tail.places()
+    proof big.exponents_add(2, @tail.places(), other.tail.places())
+    prove meaning.over_power_of_two(numerator.value(), places)
+      == @value().plus(if negate { other.value().negated() } else { other.value() })
     self = Total { ..Total.from_fraction(numerator, places), kind: @kind }
   }
 }
@@ -309,11 +324,21 @@ pub fn Total.multiply(edit self, factor: F64) {
 
   if @is_finite() and parts_of(factor) is some(parts) {
     product = @numerator().mul_int(parts.significand).shl(parts.scale)
-    self = Total.from_fraction(product, @tail.places() + smallest_float_position)
+    places = @tail.places() + smallest_float_position
+    proof big.exponents_add(2, @tail.places(), smallest_float_position)
+    prove meaning.over_power_of_two(product.value(), places) == @value().times(factor)
+    self = Total.from_fraction(product, places)
   } else {
     // The result isn't finite, so any float will do that has the total's sign, and is zero only if
     // the total is.
     rounded = @round(:up) catch overflow { overflow.substitute }
+    proof if @is_finite() { the_stand_in_has_its_sign(self) }
+    prove if @is_finite() {
+      (meaning.size_bits(rounded) == 0) == (@rounding_units() == 0)
+        and meaning.has_minus(rounded) == (@rounding_units() < 0)
+        and kind_of(rounded) != :nan
+    }
+
     @kind = Kind.of(rounded * factor)
   }
 }
@@ -515,7 +540,10 @@ fn Total.remove_floats(edit self, count: Size) -> List<F64> fails Overflow {
     if nearest == 0.0 { break }
     floats.push(nearest)
     if not @is_finite() { break }
+    spec before = @rounding_units()
+    proof steps_are_multiples_of_four(steps_of(nearest))
     @subtract(nearest)
+    prove @rounding_units() == before - meaning.units_of(nearest)
   }
 
   floats

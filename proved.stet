@@ -1,11 +1,14 @@
 // Laws about several calls. This file is only here for its proofs, and users can't import it.
 
-part proved_summaries
+part proved_summaries, proved_tails
 
 import big
 import ./exactsum { Summary, Total }
 import ./floats { Kind }
-import ./meaning { kind_of, kind_of_product, kind_of_sum, rounds_to, steps_of, units_of }
+import ./meaning {
+  Fraction, exactly, kind_of, kind_of_product, kind_of_sum, rounds_to, steps_of, units_of,
+}
+import ./proofs/fractions
 import ./proofs/lists
 import ./ratios
 import ./rounding
@@ -34,7 +37,7 @@ spec fn Term.units(self) -> Int {
 }
 
 pub fn total_of(terms: [Term]) -> Total {
-  claim result.which_kind() == kind_of_sum(terms.map(term => term.kind()))
+  claim result.which_kind() == kind_of_sum(terms.map(term => term.kind())) and result.is_whole()
   claim result.is_finite() == terms.all(term => term.is_finite())
   claim if terms.all(term => term.is_finite()) {
     result.is_finite() and result.units() == terms.sum(term => term.units())
@@ -42,6 +45,7 @@ pub fn total_of(terms: [Term]) -> Total {
 
   var total = Total.new()
   for at, term in terms {
+    invariant total.is_whole()
     invariant total.which_kind() == kind_of_sum(terms[..at].map(each => each.kind()))
     invariant if terms[..at].all(each => each.is_finite()) {
       total.is_finite() and total.units() == terms[..at].sum(each => each.units())
@@ -80,7 +84,17 @@ fn merged(left: Total, right: Total) -> Total {
 pub fn merges_go_in_any_order(a: Total, b: Total, c: Total) -> Bool {
   claim result
 
-  merged(a, b) == merged(b, a) and merged(merged(a, b), c) == merged(a, merged(b, c))
+  (forward, backward, later) = (merged(a, b), merged(b, a), merged(b, c))
+  (left_first, right_first) = (merged(forward, c), merged(a, later))
+  spec (x, y, z) = (a.value(), b.value(), c.value())
+  proof fractions.sums_regroup(x, y, z)
+  proof fractions.sameness_chains(forward.value(), x.plus(y), backward.value())
+  proof fractions.sums_are_the_same(forward.value(), x.plus(y), z)
+  proof fractions.sums_are_the_same(later.value(), y.plus(z), x)
+  proof fractions.sameness_chains(left_first.value(), forward.value().plus(z), x.plus(y).plus(z))
+  proof fractions.sameness_chains(right_first.value(), x.plus(later.value()), x.plus(y).plus(z))
+  proof fractions.sameness_chains(left_first.value(), x.plus(y).plus(z), right_first.value())
+  forward == backward and left_first == right_first
 }
 
 // This ties the meaning of the kinds to float arithmetic, so that it can't share a slip with the
@@ -121,6 +135,7 @@ pub fn dots_add_as_single_products(start: Total, left: [F64], right: [F64]) -> B
   for at in 0..left.size {
     invariant one_by_one.which_kind()
       == start.which_kind().plus(meaning.kind_of_dot(left[..at], right[..at]))
+    invariant one_by_one.rest() == start.rest()
     invariant if one_by_one.is_finite() {
       one_by_one.units() == start.units() + meaning.units_of_dot(left[..at], right[..at])
     }
@@ -165,6 +180,8 @@ pub proof fn equal_totals_give_the_same_bits(left: Total, right: Total, directio
   require left == right
 
   claim rounded_bits(left, direction) == rounded_bits(right, direction)
+
+  if left.is_finite() { exactsum.equal_values_have_equal_parts(left, right) }
 }
 
 // The claims on `sum` and `dot` hold in any direction, so they don't say which is the default.
@@ -183,7 +200,20 @@ pub proof fn lists_round_to_nearest_by_default(left: [F64], right: [F64]) {
 pub fn text_reads_back(total: Total) -> Bool {
   claim result
 
+  proof a_text_has_one_total(total, total.text())
   Total.parse("{total}") == total and Total.read(total.text()) == total
+}
+
+proof fn a_text_has_one_total(total: Total, text: [u8]) {
+  require total.is_written_as(text)
+
+  claim every other: Total {
+    if other.is_written_as(text) { other == total }
+  } by {
+    if other.is_written_as(text) and meaning.units_of_text(text) is some(written) {
+      fractions.sameness_chains(other.value(), written, total.value())
+    }
+  }
 }
 
 // JSON and the other formats call `read`, so they refuse whatever `parse` does.
@@ -206,8 +236,13 @@ pub proof fn equal_totals_have_the_same_text(left: Total, right: Total) {
 pub proof fn bounds_hold(total: Total) {
   require total.is_finite()
 
-  claim if total.round(:floor) returns low { units_of(low) <= total.units() }
-  claim if total.round(:ceiling) returns high { units_of(high) >= total.units() }
+  claim if total.round(:floor) returns low { exactly(units_of(low)).compare(total.value()) <= 0 }
+  claim if total.round(:ceiling) returns high {
+    exactly(units_of(high)).compare(total.value()) >= 0
+  }
+
+  if total.round(:floor) returns low { floats_compare_alike(total, low) }
+  if total.round(:ceiling) returns high { floats_compare_alike(total, high) }
 }
 
 pub proof fn no_float_is_nearer(total: Total, other: F64) {
@@ -216,6 +251,7 @@ pub proof fn no_float_is_nearer(total: Total, other: F64) {
   claim if total.round() returns nearest { distance(total, nearest) <= distance(total, other) }
 
   if total.round() returns nearest {
+    nearness_is_alike(total, nearest, other)
     (chosen, rival) = (meaning.size_bits(nearest), meaning.size_bits(other))
     if rival < chosen { rounding.floats_are_in_order(rival, chosen - 1) }
     if rival > chosen { rounding.floats_are_in_order(chosen + 1, rival) }
@@ -224,15 +260,22 @@ pub proof fn no_float_is_nearer(total: Total, other: F64) {
   }
 }
 
+// This is the distance times the total's denominator.
 spec fn distance(total: Total, x: F64) -> Int {
-  max(total.units() - units_of(x), units_of(x) - total.units())
+  gap = total.value().plus(exactly(-units_of(x))).numerator
+  max(gap, -gap)
 }
 
 pub proof fn a_total_in_range_never_overflows(total: Total, bound: F64, direction: Round) {
-  require bound.is_finite(), -units_of(bound) <= total.units() <= units_of(bound)
+  require bound.is_finite(), total.value().compare(exactly(units_of(bound))) <= 0
+  require total.value().compare(exactly(-units_of(bound))) >= 0
 
   claim rounded_bits(total, direction) is not none
 
+  floats_compare_alike(total, bound)
+  floats_compare_alike(total, -bound)
+  prove units_of(-bound) == -units_of(bound)
+  prove -units_of(bound) <= total.rounding_units() <= units_of(bound)
   rounding.floats_are_in_order(meaning.size_bits(bound), meaning.infinity_bits - 1)
   rounding.next_float_is_larger(meaning.infinity_bits - 1)
 }

@@ -145,6 +145,11 @@ pub fn a_summarys_text_reads_back(sent: Summary) -> Bool {
   claim result
 
   received = Summary.parse("{sent}") else return false
+  proof if meaning.three_fields(sent.text()) is some((_, sum, squares)) {
+    a_text_has_one_total(sent.sum, sum)
+    a_text_has_one_total(sent.sum_of_squares, squares)
+  }
+
   proof summaries_are_equal_when_their_parts_are(received, sent)
   received == sent
 }
@@ -217,19 +222,25 @@ pub proof fn bounds_enclose_the_mean(values: Summary) {
 pub proof fn bounds_enclose_the_root(total: Total) {
   require total.is_finite()
 
-  claim if total.sqrt(:floor) returns low { steps_of(low) * steps_of(low) <= total.units() }
-  claim if total.sqrt(:ceiling) returns high { steps_of(high) * steps_of(high) >= total.units() }
+  claim if total.sqrt(:floor) returns low {
+    exactly(steps_of(low) * steps_of(low)).compare(total.value()) <= 0
+  }
 
-  if total.sqrt(:floor) returns low { square_in_units(total.units(), meaning.size_bits(low)) }
-  if total.sqrt(:ceiling) returns high { square_in_units(total.units(), meaning.size_bits(high)) }
+  claim if total.sqrt(:ceiling) returns high {
+    exactly(steps_of(high) * steps_of(high)).compare(total.value()) >= 0
+  }
+
+  if total.sqrt(:floor) returns low { square_in_units(total.value(), meaning.size_bits(low)) }
+  if total.sqrt(:ceiling) returns high { square_in_units(total.value(), meaning.size_bits(high)) }
 }
 
-proof fn square_in_units(units: Int, bits: Int) {
-  require units >= 0, bits >= 0
+proof fn square_in_units(value: Fraction, bits: Int) {
+  require value.numerator >= 0, bits >= 0
 
   spec steps = meaning.steps_of_bits(bits)
-  claim meaning.root(units * big.power(2, 2148), 1).excess(2 * meaning.units_of_bits(bits))
-    == 4 * (units - steps * steps) * big.power(2, 2148)
+  claim meaning.root(value.numerator * big.power(2, 2148), value.denominator)
+      .excess(2 * meaning.units_of_bits(bits))
+    == 4 * (value.numerator - steps * steps * value.denominator) * big.power(2, 2148)
 
   big.exponents_add(2, 1074, 1074)
 }

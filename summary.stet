@@ -214,6 +214,8 @@ pub Summary is Shown, FromText {
 
     (count, sum, sum_of_squares) = (@count.decimal(), @sum.text(), @sum_of_squares.text())
     proof count_reads_back(@count.value())
+    proof the_text_is_whole_too(@sum, sum)
+    proof the_text_is_whole_too(@sum_of_squares, sum_of_squares)
     proof totals_text_has_no_space(sum)
     proof fields_come_apart(count, sum, sum_of_squares)
     "{count} {sum} {sum_of_squares}"
@@ -225,6 +227,8 @@ pub Summary is Shown, FromText {
 spec fn Summary.is_written_as(self, text: [u8]) -> Bool {
   (count, sum, sum_of_squares) = three_fields(text) else return false
   count_of_text(count) == @count.value()
+    and is_whole_totals_text(sum)
+    and is_whole_totals_text(sum_of_squares)
     and @sum.is_written_as(sum)
     and @sum_of_squares.is_written_as(sum_of_squares)
 }

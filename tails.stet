@@ -3,6 +3,8 @@
 // A total is a whole number of units, rounded down, plus its tail. So adding a term never touches
 // the tail, and a total that has none costs no more for it.
 
+part proofs/tails
+
 import big { Integer, Nat }
 import ./meaning { Fraction, exactly, over_power_of_two }
 
@@ -12,6 +14,11 @@ pub type Tail { limbs: List<u64> }
   claim @limbs.size == 0 or @limbs[0] != 0
 
 pub spec fn Tail.value(self) -> Fraction {
+  claim 0 <= result.numerator < result.denominator
+  claim (result.numerator == 0) == @is_zero() and (result.denominator == 1) == @is_zero()
+
+  proof limbs_are_below_one(@limbs)
+
   over_power_of_two(big.limbs_value(@limbs), 64 * @limbs.size)
 }
 
@@ -39,8 +46,24 @@ pub fn split(take numerator: Integer, places: Size) -> (Integer, Tail) {
   if places == 0 { return (numerator, Tail.zero()) }
   units = numerator.shr(places)
   size = places.ceil_div(64)
-  var limbs = numerator.sub(units.shl(places)).magnitude.shl(64 * size - places).limbs
+  rest = numerator.sub(units.shl(places)).magnitude
+  widened = rest.shl(64 * size - places)
+  var limbs = copy widened.limbs
   limbs.grow_to(size, 0)
-  limbs.remove_range(0, limbs.find_where(limb => limb != 0) else limbs.size)
+  proof big.exponents_add(2, places, 64 * size - places)
+  proof padding_adds_nothing(widened, limbs, size)
+
+  zeros = limbs.find_where(limb => limb != 0) else size
+  proof low_zeros_add_nothing(limbs, zeros)
+  spec kept = limbs[zeros..]
+  limbs.remove_range(0, zeros)
+  prove limbs == kept
+  proof rest_is_kept(
+    rest.value(),
+    places,
+    64 * size - places,
+    big.limbs_value(kept),
+    64 * kept.size,
+  )
   (units, Tail { limbs })
 }

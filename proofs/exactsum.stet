@@ -42,11 +42,35 @@ proof fn only_underflow_is_left(whole: Int, floats: [F64]) {
   sum_scaled(floats, step, x => steps_of(x), x => meaning.units_of(x))
 }
 
+internal proof fn steps_are_multiples_of_four(steps: Int) {
+  claim steps * power(2, 1074) % 4 == 0
+
+  big.exponents_add(2, 2, 1072)
+  prove steps * power(2, 1074) == 4 * (steps * power(2, 1072))
+}
+
+proof fn the_stand_in_has_its_sign(total: Total) {
+  claim (total.rounding_units() < 0) == (total.value().numerator < 0)
+  claim (total.rounding_units() == 0) == (total.value().numerator == 0)
+}
+
+internal proof fn equal_values_have_equal_parts(left: Total, right: Total) {
+  require left.value().is_same_as(right.value())
+
+  claim left.units() == right.units() and left.value() == right.value()
+  claim left.is_whole() == right.is_whole() and left.tail.places() == right.tail.places()
+
+  tails.a_number_has_one_form(left.units(), left.tail, right.units(), right.tail)
+}
+
 // Limbs depend on when carries were made, but the number that's written doesn't.
 internal proof fn text_only_depends_on_value(left: Total, right: Total) {
   require left == right
 
   claim left.text() == right.text()
 
-  left.finite_part.to_integer().equals_by_value(right.finite_part.to_integer())
+  if left.is_finite() {
+    equal_values_have_equal_parts(left, right)
+    left.numerator().equals_by_value(right.numerator())
+  }
 }

@@ -66,4 +66,22 @@ proof fn point_is_placed(digits: [u8], whole: [u8], fraction: [u8]) {
   digits_split(digits[whole.size..], fraction.size)
   zeros_are_zero(digits[whole.size..][fraction.size..])
   prove whole.find('.') is none
+  if fraction.size > 0 {
+    size = max(fraction.size, unit_digits)
+    zeros = digits.size - whole.size - size
+    written = meaning.Fraction {
+      numerator: number_of(whole) * power(16, size)
+        + number_of(fraction) * power(16, size - fraction.size),
+      denominator: power(16, size - unit_digits),
+    }
+
+    prove units_of_numeral(whole + ['.'] + fraction) == written
+    four_bits_to_a_digit(extra_digits)
+    big.exponents_add(16, size, zeros)
+    big.exponents_add(16, size - fraction.size, zeros)
+    big.exponents_add(16, size - unit_digits, zeros)
+    prove number_of(digits) == written.numerator * power(16, zeros)
+    prove power(2, 4 * extra_digits) == written.denominator * power(16, zeros)
+    prove written.is_same_as(exact)
+  }
 }
