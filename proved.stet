@@ -1,6 +1,6 @@
 // Laws about several calls. This file is only here for its proofs, and users can't import it.
 
-part proved_summaries, proved_tails
+part proved_multiples, proved_summaries, proved_tails
 
 import big
 import ./exactsum { Summary, Total }

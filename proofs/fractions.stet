@@ -28,3 +28,9 @@ pub proof fn sums_are_the_same(a: Fraction, b: Fraction, term: Fraction) {
 pub proof fn sums_regroup(a: Fraction, b: Fraction, c: Fraction) {
   claim a.plus(b) == b.plus(a) and a.plus(b).plus(c) == a.plus(b.plus(c))
 }
+
+pub proof fn only_zero_is_zero(a: Fraction, b: Fraction) {
+  require a.denominator > 0, b.denominator > 0, a.is_same_as(b)
+
+  claim (a.numerator == 0) == (b.numerator == 0)
+}
