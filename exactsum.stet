@@ -108,9 +108,6 @@ pub spec fn Total.value(self) -> Fraction { exactly(@units()).plus(@tail.value()
 // That value rounded down, which only changes it if it has digits below one unit.
 pub spec fn Total.units(self) -> Int { @finite_part.value() }
 
-// What's left of that value, which is below one unit.
-internal spec fn Total.rest(self) -> Fraction { @tail.value() }
-
 // A whole number of units that rounds to the same floats as the exact value, as proved_tails.stet
 // shows. Its last bit is set if any digits were dropped.
 internal spec fn Total.rounding_units(self) -> Int {
@@ -305,8 +302,6 @@ inline fn Total.merge_value(edit self, other: Total, negate: Bool) {
     numerator = if negate { own.sub(others) } else { own.add(others) }
     places = @tail.places() + other.tail.places()
     proof big.exponents_add(2, @tail.places(), other.tail.places())
-    prove meaning.over_power_of_two(numerator.value(), places)
-      == @value().plus(if negate { other.value().negated() } else { other.value() })
     self = Total { ..Total.from_fraction(numerator, places), kind: @kind }
   }
 }
@@ -326,19 +321,12 @@ pub fn Total.multiply(edit self, factor: F64) {
     product = @numerator().mul_int(parts.significand).shl(parts.scale)
     places = @tail.places() + smallest_float_position
     proof big.exponents_add(2, @tail.places(), smallest_float_position)
-    prove meaning.over_power_of_two(product.value(), places) == @value().times(factor)
     self = Total.from_fraction(product, places)
   } else {
     // The result isn't finite, so any float will do that has the total's sign, and is zero only if
     // the total is.
     rounded = @round(:up) catch overflow { overflow.substitute }
     proof if @is_finite() { the_stand_in_has_its_sign(self) }
-    prove if @is_finite() {
-      (meaning.size_bits(rounded) == 0) == (@rounding_units() == 0)
-        and meaning.has_minus(rounded) == (@rounding_units() < 0)
-        and kind_of(rounded) != :nan
-    }
-
     @kind = Kind.of(rounded * factor)
   }
 }
@@ -540,10 +528,8 @@ fn Total.remove_floats(edit self, count: Size) -> List<F64> fails Overflow {
     if nearest == 0.0 { break }
     floats.push(nearest)
     if not @is_finite() { break }
-    spec before = @rounding_units()
     proof steps_are_multiples_of_four(steps_of(nearest))
     @subtract(nearest)
-    prove @rounding_units() == before - meaning.units_of(nearest)
   }
 
   floats

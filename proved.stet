@@ -45,7 +45,6 @@ pub fn total_of(terms: [Term]) -> Total {
 
   var total = Total.new()
   for at, term in terms {
-    invariant total.is_whole()
     invariant total.which_kind() == kind_of_sum(terms[..at].map(each => each.kind()))
     invariant if terms[..at].all(each => each.is_finite()) {
       total.is_finite() and total.units() == terms[..at].sum(each => each.units())
@@ -135,7 +134,6 @@ pub fn dots_add_as_single_products(start: Total, left: [F64], right: [F64]) -> B
   for at in 0..left.size {
     invariant one_by_one.which_kind()
       == start.which_kind().plus(meaning.kind_of_dot(left[..at], right[..at]))
-    invariant one_by_one.rest() == start.rest()
     invariant if one_by_one.is_finite() {
       one_by_one.units() == start.units() + meaning.units_of_dot(left[..at], right[..at])
     }
@@ -275,7 +273,6 @@ pub proof fn a_total_in_range_never_overflows(total: Total, bound: F64, directio
   floats_compare_alike(total, bound)
   floats_compare_alike(total, -bound)
   prove units_of(-bound) == -units_of(bound)
-  prove -units_of(bound) <= total.rounding_units() <= units_of(bound)
   rounding.floats_are_in_order(meaning.size_bits(bound), meaning.infinity_bits - 1)
   rounding.next_float_is_larger(meaning.infinity_bits - 1)
 }

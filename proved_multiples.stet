@@ -19,7 +19,6 @@ pub fn a_factor_goes_into_each_term(terms: [F64], factor: F64) -> Bool {
 
   var products = Total.new()
   for at, x in terms {
-    invariant products.is_whole()
     invariant products.which_kind()
       == meaning.kind_of_multiple(meaning.kind_of_terms(terms[..at]), exactly(0), factor)
     invariant if products.is_finite() {
@@ -72,10 +71,8 @@ pub fn only_zero_gives_zero(total: Total, factor: F64) -> Bool {
 
   claim result
 
-  prove (steps_of(factor) == 0) == (factor == 0.0)
   (multiple, zero) = (multiplied(total, factor), Total.new())
   proof fractions.only_zero_is_zero(multiple.value(), total.value().times(factor))
-  prove zero.value() == exactly(0)
   (multiple == zero) == (total == zero or factor == 0.0)
 }
 

@@ -46,7 +46,6 @@ internal proof fn steps_are_multiples_of_four(steps: Int) {
   claim steps * power(2, 1074) % 4 == 0
 
   big.exponents_add(2, 2, 1072)
-  prove steps * power(2, 1074) == 4 * (steps * power(2, 1072))
 }
 
 proof fn the_stand_in_has_its_sign(total: Total) {

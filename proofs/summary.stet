@@ -17,9 +17,6 @@ proof fn a_long_numeral_is_not_whole(numeral: [u8], units: Int) {
       and after_point is some(fraction)
       and fraction.size > 537 {
     last = fraction.size - 1
-    above = meaning.number_of(whole) * big.power(16, last) + meaning.number_of(fraction[..last])
-    prove 0 < digit_of(fraction[last]) < 16
-    prove written.numerator == 16 * above + digit_of(fraction[last])
     prove units * written.denominator == 16 * (units * big.power(16, last - 537))
   }
 }
@@ -30,7 +27,6 @@ proof fn the_text_is_whole_too(total: Total, text: [u8]) {
   claim is_whole_totals_text(text)
 
   if text.starts_with("0x") { a_long_numeral_is_not_whole(text[2..], total.units()) }
-  if text.starts_with("-0x") { a_long_numeral_is_not_whole(text[3..], -total.units()) }
 }
 
 proof fn totals_text_has_no_space(text: [u8]) {

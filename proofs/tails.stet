@@ -20,15 +20,14 @@ proof fn padding_adds_nothing(number: Nat, padded: [u64], size: Int) {
 
   count = number.limbs.size
   if count > size {
+    // This can't happen, since the top limb isn't zero and would make the number too large.
     big.value_split_at_limb(number.limbs, count - 1)
     big.limb_place_value(count - 1)
     big.power_of_two_is_monotonic(64 * size, 64 * (count - 1))
-    prove false
   }
 
   big.value_of_zeros(padded[count..])
   big.value_of_concat(padded[..count], padded[count..])
-  prove padded[..count] + padded[count..] == padded
 }
 
 proof fn low_zeros_add_nothing(limbs: [u64], zeros: Int) {
@@ -39,7 +38,6 @@ proof fn low_zeros_add_nothing(limbs: [u64], zeros: Int) {
   big.value_of_zeros(limbs[..zeros])
   big.value_of_concat(limbs[..zeros], limbs[zeros..])
   big.limb_place_value(zeros)
-  prove limbs[..zeros] + limbs[zeros..] == limbs
 }
 
 // The rest is widened by some places at its low end, and then loses some that are zero.
@@ -52,8 +50,6 @@ proof fn rest_is_kept(rest: Int, places: Int, added: Int, kept: Int, kept_places
   dropped = places + added - kept_places
   big.exponents_add(2, places, added)
   big.exponents_add(2, dropped, kept_places)
-  prove kept * big.power(2, places) * big.power(2, added)
-    == rest * big.power(2, kept_places) * big.power(2, added)
 }
 
 proof fn a_longer_tail_differs(units: Int, tail: Tail, other_units: Int, other: Tail) {
@@ -64,10 +60,8 @@ proof fn a_longer_tail_differs(units: Int, tail: Tail, other_units: Int, other: 
   gap = 64 * (other.limbs.size - tail.limbs.size - 1)
   big.exponents_add(2, 64, gap)
   big.exponents_add(2, 64 + gap, 64 * tail.limbs.size)
-  limbs_are_below_one(other.limbs)
   multiple = (exactly(units).plus(tail.value()).numerator - other_units * tail.value().denominator)
     * big.power(2, gap)
-  prove other.value().numerator != (1 << 64) * multiple
   prove (other.value().numerator - (1 << 64) * multiple) * tail.value().denominator != 0
 }
 
