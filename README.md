@@ -33,13 +33,14 @@ demo/main.stet is a longer example, which `stet build demo/main.stet -o tmp/demo
 | `add(x)`, `subtract(x)`, `add_all(terms)` | Adds or subtracts floats. |
 | `add_product(a, b)`, `subtract_product(a, b)`, `add_dot(left, right)` | Adds or subtracts exact products. A dot product panics if its lists differ in size. |
 | `merge(other)`, `subtract_total(other)` | Adds or subtracts another total. |
+| `multiply(factor)` | Multiplies the total by a float, in place and with no rounding. |
 | `compare(other)`, `==` | Compares exact values. `compare` gives -1, 0 or 1, or none for a NaN. |
 | `round(direction)` | Returns a float, or fails with `Overflow` if that would be too large. The failure's `substitute` is the infinity or largest float that IEEE 754 would give. |
 | `divided_by(divisor, direction)` | Returns the exact quotient of two totals, rounded once. It fails with `Undefined` if the divisor is zero. |
 | `sqrt(direction)` | Returns the exact square root, rounded once. It fails with `Undefined` if the total is below zero. |
-| `to_floats()` | Returns at most 40 floats that add up to exactly the total, largest first. It fails with `Overflow` as `round()` does, or with `Underflow` if products left digits below 2^-1074. |
+| `to_floats()` | Returns at most 40 floats that add up to exactly the total, largest first. It fails with `Overflow` as `round()` does, or with `Underflow` if products or factors left digits below 2^-1074. |
 | `leading_floats(count)` | Returns the first few of those, and drops the other digits. |
-| `is_finite()` | Says whether all the terms were finite. |
+| `is_finite()` | Says whether all the terms and factors were finite. |
 | `"{total}"`, `Total.parse(text)` | Writes or reads exact text, such as `-0x1f.8`. A `Total` field in a `Json` or `Bytes` record is written that way too. |
 
 A direction is a `Round`. The default is `:half_even`, the nearest float. `:floor` and `:ceiling` go
@@ -49,7 +50,8 @@ rounds it a second time, which can miss the nearest F32.
 
 Infinities and NaNs act as they do in float arithmetic: a total that has taken one is never finite
 again, and rounds to its infinity or NaN without failing. An exact zero always rounds to +0.0, and
-a finite total divided by an infinite one is +0.0 too.
+a finite total divided by an infinite one is +0.0 too. It's a total's value that is multiplied, and
+not each term, so the total of 2 and -1 times infinity is infinity, and a zero total's is NaN.
 
 ## Summaries
 A `Summary` holds a series' count, its exact sum and its exact sum of squares.
@@ -78,7 +80,7 @@ fn main() {
 | `mean(direction)` | Returns the mean, or the sum's infinity or NaN. |
 | `population_variance(direction)`, `sample_variance(direction)` | Returns the variance over n or n − 1, or NaN if either total isn't finite. |
 | `population_deviation(direction)`, `sample_deviation(direction)` | Returns the root of that exact variance. |
-| `"{summary}"`, `Summary.parse(text)` | Writes or reads the three parts, such as `2 0x4 0xa`. JSON and bytes carry that text too. |
+| `"{summary}"`, `Summary.parse(text)` | Writes or reads the three parts, such as `2 0x4 0xa`. JSON and bytes carry that text too. Totals with digits below 2^-2148, which only `multiply` can leave, are refused. |
 
 A figure fails with `Undefined` if the count is below 1, or below 2 for a sample's. A variance or a
 deviation also does if the exact variance is negative, as after removing a value that was never added.
@@ -86,9 +88,9 @@ The failure's case and its message say which. Every figure, quotient and root ta
 fails with `Overflow` as `round` does. Removing an infinity or a NaN doesn't undo adding it.
 
 ## Speed
-A total takes about a kilobyte, and making and rounding one takes about 200 ns. These are the
-nanoseconds for each of ten million terms in bench/main.stet, on one core of a Xeon server, where a
-plain float loop takes 1.3.
+A total of floats and products takes about a kilobyte, and making and rounding one takes about 200 ns.
+These are the nanoseconds for each of ten million terms in bench/main.stet, on one core of a Xeon
+server, where a plain float loop takes 1.3.
 
 | | Terms of similar size | Terms spread over 2^900 |
 |-|-:|-:|
@@ -99,9 +101,15 @@ plain float loop takes 1.3.
 
 A summary's `add_all` costs what `sum` and `dot` do together, and its `add` takes about 40 ns.
 
+`multiply` takes under a microsecond at first, but it keeps every digit. A factor such as 1.005 adds
+13 characters to the total's text, and each call takes time in proportion to the total's length. A
+thousand such calls in a row take 4 ms, ten thousand 0.3 s and a hundred thousand 25 s. If you don't
+need all those digits, start again now and then from `Total.of(total.leading_floats(2))`.
+
 `Total.parse` takes text of any length, and a total that has merged a huge one stays large and slow.
-So limit the size of text from a source that you don't trust. Real totals need under 1,100 bytes.
-The same goes for `Summary.parse`, where a huge count or variance takes more than linear time.
+So limit the size of text from a source that you don't trust. Real totals need under 1,100 bytes,
+unless they've been multiplied. The same goes for `Summary.parse`, where a huge count or variance
+takes more than linear time.
 
 ## What's proved
 These hold for terms added one at a time, for lists of any length (`sum`, `dot`, `Total.of`,
@@ -127,6 +135,16 @@ subtracted:
 - None of these calls panics, for any input, unless memory runs out or a dot product's lists differ
   in size. The sizes are checked on every call. A program that says `must not panic` can use them all.
 
+For `multiply`:
+- A finite total times a finite factor is exactly their product, however large or small. So it's zero
+  only if one of them is. Otherwise the result is the infinity or NaN that NOTES.md gives.
+- Multiplying a total of floats by a finite factor gives the same total as adding up each float's
+  product with it, even if some of the floats aren't finite.
+- Multiplying by 1 changes no total, and multiplying by -1 gives what subtracting it from zero gives.
+- A multiplied total is added to, merged, compared, rounded, divided, rooted, written and read as
+  exactly as any other.
+- It doesn't panic unless memory runs out, and needs no exception for deep recursion.
+
 For quotients, roots and summaries:
 - `divided_by`, `sqrt` and a summary's five figures give the exact value, correctly rounded in each of
   the seven directions. They overflow exactly when that's too large, with IEEE 754's `substitute`, and
@@ -136,15 +154,14 @@ For quotients, roots and summaries:
 - `:floor` and `:ceiling` enclose a mean and a total's root, and a list's variance is never negative.
 - Adding a finite value and removing it restores the summary.
 - A summary's text reads back as an equal one. `Summary.parse` accepts any count with any two totals'
-  texts, at their exact values, and nothing else.
+  texts that have at most 537 digits after the point, at their exact values, and nothing else.
 - None of these calls panics unless memory runs out, and a program that says `must not panic` can use
   them all. Variances, deviations and a summary's text use `big`'s multiplication and decimal digits,
   which recurse on halves of a large number. The proofs take it that there's stack for that, so a
   function's own `claim never panics` needs `except ["deep recursion"]` to call those.
 
 meaning.stet says what floats, lists and text are worth and what rounding means, and proved.stet and
-proved_summaries.stet have the laws. The proofs rely on the claims of Stet's `big` package and
-standard library.
+its parts have the laws. The proofs rely on the claims of Stet's `big` package and standard library.
 
 ## What's only tested
 - That JSON and bytes carry a total or a summary. The proofs stop at the text that they write and
