@@ -14,7 +14,7 @@ const unit_digits = binary_point / 4
 
 // Writes numerator / 2^places units.
 pub fn format(numerator: Integer, places: Size = 0) -> Text {
-  proved require places % 4 == 0
+  require places % 4 == 0
 
   claim units_of_text(result) is some(written)
     and written.is_same_as(over_power_of_two(numerator.value(), places))
@@ -25,7 +25,7 @@ pub fn format(numerator: Integer, places: Size = 0) -> Text {
 
 // Writes the part after "0x", with no zeros that it doesn't need.
 fn format_numeral(numerator: Nat, extra_digits: Size) -> Text {
-  proved require extra_digits <= 1 << 54
+  require extra_digits <= 1 << 54
 
   claim units_of_numeral(result) is some(written)
     and written.is_same_as(over_power_of_two(numerator.value(), 4 * extra_digits))
@@ -41,7 +41,7 @@ fn format_numeral(numerator: Nat, extra_digits: Size) -> Text {
 
 // Returns all the digits after the point, and at least one before it.
 fn all_digits(number: Nat, fraction_digits: Size) -> Text {
-  proved require fraction_digits < 1 << 56
+  require fraction_digits < 1 << 56
 
   claim result.size > fraction_digits and are_digits(result) and number_of(result) == number.value()
 

@@ -11,14 +11,13 @@ import ./meaning {
 import ./ratios
 
 // The count has no limit, and is negative if more values were removed than added.
-// `count.to_int()` gives it as an Int, or none if it doesn't fit.
+// `count.to_int()` gives it as an Int, or none if it doesn't fit. Summaries aren't multiplied, so
+// their totals have no digits below one unit.
 pub type Summary {
   pub readonly count: Integer,
   pub readonly sum: Total,
   pub readonly sum_of_squares: Total,
-}
-  // Summaries aren't multiplied, so their totals have no digits below one unit.
-  claim @sum.is_whole() and @sum_of_squares.is_whole()
+} where sum.is_whole() and sum_of_squares.is_whole()
 
 // Summaries are equal when all three parts are.
 Summary is Equal

@@ -38,6 +38,13 @@ fn print_summary(values: [F64], texts: [Text], direction: Round) {
   Console.print("{summary.population_deviation(direction)} {summary.sample_deviation(direction)}")
 }
 
+// Multiplying needs no exception for deep recursion.
+fn scale(edit total: Total, factor: F64) {
+  claim never panics
+
+  total.multiply(factor)
+}
+
 fn main() {
   args = Env.args().filter_map(arg => arg.utf8())
   left = args.filter_map(arg => arg.to_float())
@@ -52,7 +59,7 @@ fn main() {
     total.subtract(x)
     total.add_product(x, right[at])
     total.subtract_product(x, right[at])
-    total.multiply(x)
+    scale(edit total, x)
   }
 
   for arg in args {
