@@ -1,0 +1,40 @@
+# Reviews
+
+## 2027-01-07, at eb61ff7
+**No bug found.**
+
+### What was tried
+All of it ran in programs that add the package as a user would.
+- 10,000 random runs of up to 39 calls on totals and summaries, beside Python's exact fractions. All
+  2.5 million answers agreed. They covered the seven directions and the default, exact ties and ties
+  broken by a digit as small as 2^-9000, both ends of the floats' range, infinities and NaNs, list
+  sizes around 32, 512 and 4,000, merging a value with itself, JSON and bytes, and damaged text.
+- Totals of ten million digits, summaries with a million-digit count, and a dot product of five million
+  of the largest significands. Nothing panicked, and no call took over 0.2 s.
+- README.md's two examples, and its time for 100,000 multiplications (26 s here).
+- Changing a summary's `sum` from outside, and using a total as a set's key. Neither compiles.
+- A program that says `must not panic`, with `claim never panics` on each of 24 calls. Only a
+  variance, and writing or parsing a summary, needed the exception for deep recursion.
+
+### For the owner to decide
+None of these breaks a rule, but each could hurt a user. The worst is first.
+1. **README.md's advice for a long total can turn it into zero.** It says to start again now and then
+   from `Total.of(total.leading_floats(2))`. Multiply 1 by 0.1 400 times, starting again after each
+   100, and then by 10 400 times. That gives 0 with no failure, where the total that's left alone gives
+   1.0000000000000222. A product of many probabilities would meet this. Should the advice say that it's
+   only for totals within the floats' range?
+2. **README.md's 1,100 bytes is too small a limit for a summary.** It gives that size for a total's
+   text, and then says "The same goes for `Summary.parse`". The summary of the largest float and 5e-324
+   has a text of 1,583 bytes.
+3. **A summary never recovers from a NaN or an infinity.** Remove the NaN from the summary of 1, 2, 3
+   and NaN, and its mean is still NaN. So one bad reading spoils a sliding window for good.
+4. **Removing a value that was never added usually goes unnoticed.** The summary of 1, 5 and 9, less 4,
+   has a mean of 5.5 and a sample variance of 30.5. Only a negative variance is refused.
+5. **Long runs of factors take quadratic time,** and very small or large factors cost far more than
+   README.md's example. 10,000 factors of 1e-300 take 7 s, against 0.2 s for 1.005.
+6. **One huge text leaves a total slow, even once it's subtracted again.** After merging and subtracting
+   a 10 MB total, rounding a total of about 100 takes 5 ms, where README.md gives 200 ns.
+7. **Rounding to an F32 can miss.** The sum of 1, 2^-24 and 2^-80, converted to an F32, is 1, though the
+   nearest F32 is the next one up. No call rounds straight to an F32.
+8. **Some exact texts are refused,** as NOTES.md's open questions say. `0x1.8` padded with zeros to 538
+   places isn't read, and `Summary.parse` refuses a sum of 1 that was multiplied by 1.1 43 times.
