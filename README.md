@@ -112,9 +112,7 @@ unless they've been multiplied. The same goes for `Summary.parse`, where a huge 
 takes more than linear time.
 
 ## What's proved
-These hold for terms added one at a time, for lists of any length (`sum`, `dot`, `Total.of`,
-`add_all` and `add_dot`, with their vector and binned code), and for totals that are merged or
-subtracted:
+For totals, whether their terms come one at a time, in lists of any length or from other totals:
 - A finite total is exactly the sum of its floats and products.
 - A total is finite exactly when all of its terms are. It's NaN if a term is NaN or zero times an
   infinity, or if it has infinities of both signs. Otherwise it's the infinity that it has.
@@ -122,28 +120,29 @@ subtracted:
   totals round to the same bits.
 - Adding a finite term and subtracting it restores the total.
 - `round`, `sum` and `dot` give the correctly rounded float in each of the seven directions. They fail
-  exactly when that's too large, with IEEE 754's result as the `substitute`. `:floor` and `:ceiling`
-  enclose the total, no float is nearer than the default result, and a total within the floats'
-  range never overflows.
+  exactly when that's too large, with IEEE 754's result as the `substitute`.
+- `:floor` and `:ceiling` enclose the total, no float is nearer than the default result, and a total
+  within the floats' range never overflows.
 - `compare` and `==` go by exact values. `compare` treats infinities and NaNs as floats do.
-- `to_floats` gives at most 40 floats that add up to exactly the total. None is zero, and each is the
-  nearest to what's left. It fails with `Overflow` exactly when `round()` does, and otherwise with
-  `Underflow` exactly when the total has digits below 2^-1074. `leading_floats` picks its floats in
-  the same way, and stops short of its count only if what's left rounds to zero.
+- `to_floats` gives at most 40 floats that add up to exactly a finite total. None is zero, and each is
+  the nearest to what's left. It fails with `Overflow` exactly when `round()` does, and otherwise with
+  `Underflow` exactly when the total has digits below 2^-1074.
+- `leading_floats` picks a finite total's floats in the same way, and stops short of its count only if
+  what's left rounds to zero. So a total that rounds to zero gives an empty list, and doesn't fail.
 - A total's text is worth exactly the total and reads back as an equal one, and equal totals have the
-  same text. `Total.parse` accepts every well-formed text at its exact value, and nothing else.
-- None of these calls panics, for any input, unless memory runs out or a dot product's lists differ
-  in size. The sizes are checked on every call. A program that says `must not panic` can use them all.
+  same text.
+- `Total.parse` reads `inf`, `-inf`, `nan` and hexadecimal such as `-0x1f.8`, with no rounding, and
+  nothing else. It refuses an exponent, and more than 537 digits after the point if the last is zero.
 
 For `multiply`:
 - A finite total times a finite factor is exactly their product, however large or small. So it's zero
-  only if one of them is. Otherwise the result is the infinity or NaN that NOTES.md gives.
+  only if one of them is.
+- If the total or the factor isn't finite, the result is the infinity or NaN that NOTES.md gives.
 - Multiplying a total of floats by a finite factor gives the same total as adding up each float's
   product with it, even if some of the floats aren't finite.
 - Multiplying by 1 changes no total, and multiplying by -1 gives what subtracting it from zero gives.
 - A multiplied total is added to, merged, compared, rounded, divided, rooted, written and read as
   exactly as any other.
-- It doesn't panic unless memory runs out, and needs no exception for deep recursion.
 
 For quotients, roots and summaries:
 - `divided_by`, `sqrt` and a summary's five figures give the exact value, correctly rounded in each of
@@ -151,22 +150,28 @@ For quotients, roots and summaries:
   are undefined, infinite or NaN in just the cases that NOTES.md gives.
 - A summary's three parts are exact after every call. The same additions and removals give equal
   summaries in any order or grouping, and equal summaries have the same text and figures.
-- `:floor` and `:ceiling` enclose a mean and a total's root, and a list's variance is never negative.
+- `:floor` and `:ceiling` enclose a mean and a total's root.
+- The variance of a list of values is never negative.
 - Adding a finite value and removing it restores the summary.
 - A summary's text reads back as an equal one. `Summary.parse` accepts any count with any two totals'
   texts that have at most 537 digits after the point, at their exact values, and nothing else.
-- None of these calls panics unless memory runs out, and a program that says `must not panic` can use
-  them all. Variances, deviations and a summary's text use `big`'s multiplication and decimal digits,
-  which recurse on halves of a large number. The proofs take it that there's stack for that, so a
-  function's own `claim never panics` needs `except ["deep recursion"]` to call those.
+
+No call panics, for any input, except in these cases:
+- Memory runs out.
+- A dot product's lists differ in size, which is checked on every call.
+- The stack runs out in a variance or a deviation, or in writing or parsing a summary. Those recurse
+  on halves of a large number, and the proofs assume that there's stack for that. If your function
+  calls one and says `claim never panics`, add `except ["deep recursion"]`.
 
 meaning.stet says what floats, lists and text are worth and what rounding means, and proved.stet and
 its parts have the laws. The proofs rely on the claims of Stet's `big` package and standard library.
 
 ## What's only tested
+- That a program which says `must not panic` can use every call. test/importer.sh proves one such
+  program. Yours has to show that a dot product's lists have the same size.
 - That JSON and bytes carry a total or a summary. The proofs stop at the text that they write and
   read.
 - That quotients, roots and figures default to the nearest float, and what the failures' messages say.
 - That text is written in lower case, with no zeros to spare.
-- That the vector code takes terms of similar size. The proofs let it refuse any block, which would
-  only cost time.
+- That lists whose terms are of similar size are added by the fastest method. If they weren't, the
+  answers would be the same.
