@@ -38,3 +38,40 @@ None of these breaks a rule, but each could hurt a user. The worst is first.
    nearest F32 is the next one up. No call rounds straight to an F32.
 8. **Some exact texts are refused,** as NOTES.md's open questions say. `0x1.8` padded with zeros to 538
    places isn't read, and `Summary.parse` refuses a sum of 1 that was multiplied by 1.1 43 times.
+
+## 2027-01-07, at 88d5f25
+**No bug found.** This looked where the review above didn't.
+
+### What was tried
+- **Other builds.** 3,200 random states, with lists built for the edges of the vector code, beside
+  Python's exact fractions. All 198,000 answers agreed in each of nine builds: plain, `--dev`, `--min`,
+  `--no-avx512`, a release, a JavaScript program, and libraries for JavaScript, Wasm and Python. They
+  also agreed when the Python host had changed the processor's rounding mode or flushed subnormals to
+  zero. Builds for ARM and RISC-V compile but weren't run, and macOS and Windows weren't tried.
+- **Several cores.** Four million values, split four ways and merged in any order, and one summary read
+  by many tasks at once.
+- **Importers' releases,** with `must terminate`, and with `must not panic` on JSON and bytes. An
+  importer can also prove its own claims about undoing and order, and `stet prove deps` passes.
+- **Other places to keep a total:** CSV records, optional fields and constants made at build time.
+- **Long use.** A million steps of a sliding window, a million factors that cancel, sorting 100,000
+  totals with many ties, and ten million zeros, subnormals or NaNs. All were quick. So was the variance
+  of a 30 MB summary, and a count of ten million digits is read and written in 3 s.
+- **The ticket's "other calls keep their speed".** No call in bench/main.stet is more than 10% slower
+  than it was before `multiply` was added.
+
+### For the owner to decide
+None of these breaks a rule, and the eight above are still open. The worst is first.
+1. **A text that's cut short is read as another value, with no warning.** The total 1,234,567 is
+   `0x12d687`, and without its last byte that reads as 77,160. The summary of 19.99, 5.01 and 0.35 has
+   a sample variance of 105.3076, and of 104.89625 if its text is cut just before the last point.
+   Decimal numbers have the same weakness, but README.md's examples send the bare text as a message.
+   Should it say that the caller has to know that all of it arrived?
+2. **A moving average takes minutes.** This is item 5 above, in an everyday use. With `multiply(0.9)`
+   and `add_product(0.1, x)` for each reading, 10,000 readings take 0.1 s, and 300,000 take 129 s.
+   README.md warns of the growth, and no call drops the far digits of a total in place.
+3. **An older version of the package refuses an ordinary multiplied total.** This is NOTES.md's first
+   open question. It only takes 43 factors of 1.005, and then `Total.parse` at 60036ae gives none for
+   the text. README.md doesn't say that the machines which read have to be upgraded first.
+4. **`to_floats` stops working after a few factors.** 1 times 1.005, 22 times over, is about 1.116, and
+   fails with `Underflow`. README.md allows that and `leading_floats` still works, but a caller who
+   saves totals as floats would first meet it in the second year of a monthly rate.
