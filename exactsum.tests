@@ -652,3 +652,12 @@ test "a rate that's applied every month for thirty years loses nothing" {
 
   expect_to_hold(total, numerator, 52 * 360, each(Round.all))
 }
+
+// What README.md advises for a total that's getting long.
+fn Total.kept_short(self) -> Total { Total.of(@leading_floats(2)) }
+
+test "a product of many probabilities survives being kept short" {
+  var total = Total.of([1.0])
+  for _ in 0..4 { total = total.times(List.filled(100, 0.1)).kept_short() }
+  expect total.times(List.filled(400, 10.0)).round() == 1.0000000000000222
+}
