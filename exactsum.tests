@@ -661,3 +661,16 @@ test "a product of many probabilities survives being kept short" {
   for _ in 0..4 { total = total.times(List.filled(100, 0.1)).kept_short() }
   expect total.times(List.filled(400, 10.0)).round() == 1.0000000000000222
 }
+
+// The scale takes a total far beyond the floats' range, at either end.
+fn Fine.scaled(self, scale: i8) -> Total {
+  @total().times(List.filled(Int(scale).abs() / 8, if scale < 0 { 1e-300 } else { 1e300 }))
+}
+
+test "keeping a total short barely changes it, whatever its size" (start: Fine, scale: i8) {
+  total = start.scaled(scale)
+  if total == Total.new() { return }
+  var error = total.kept_short()
+  error.subtract_total(total)
+  expect error.divided_by(total).abs() < F64(1).ldexp(-100)
+}
