@@ -10,8 +10,9 @@
 
 ## Rules that must always hold
 1. Nothing is lost: a total is exactly the sum of the floats and products that went into it.
-   Multiplying makes it exactly its old value times the factor.
-2. The same terms give the same bits, however they are ordered or grouped.
+   Multiplying makes it exactly its old value times the factor. Only `shorten` drops digits.
+2. The same terms give the same bits, however they are ordered or grouped, unless the total is
+   shortened along the way.
 3. Adding a finite term and subtracting it restores the total exactly.
 4. The float that I get is the exact total, rounded once in the direction that I chose.
 5. Overflow is reported only if the final rounded total is too large.
@@ -28,6 +29,8 @@
 13. Multiplying a total of floats by a finite factor gives the same total as adding up each float's
     product with that factor.
 14. Multiplying by 1 changes no total, and multiplying by -1 gives what subtracting it from zero gives.
+15. Shortening a finite, nonzero total to n digits, for n of 1 or more, keeps its sign, never moves it
+    away from zero, and loses less than one part in 2^(n−1). Equal totals shorten to equal totals.
 
 ## Other rules
 - Overflow follows IEEE 754, even toward zero: a result is rounded as if exponents had no limit, and
@@ -39,6 +42,7 @@
 - A total has no largest value and no smallest digit. If merges or factors take it past the range of
   products, at either end, it grows.
 - A finite total times either zero is the ordinary zero total.
+- `shorten` takes any Int from 0 up. A negative number isn't a count, so its type rules that out.
 - Infinities and NaNs multiply as floats do, so zero times an infinity is NaN. It's the total's value
   that's multiplied, and a finite total counts as finite however large, and as nonzero however small.
 - Text has no exponent. It may have more than 537 hexadecimal digits after the point only if the last

@@ -34,6 +34,7 @@ demo/main.stet is a longer example, which `stet build demo/main.stet -o tmp/demo
 | `add_product(a, b)`, `subtract_product(a, b)`, `add_dot(left, right)` | Adds or subtracts exact products. A dot product panics if its lists differ in size. |
 | `merge(other)`, `subtract_total(other)` | Adds or subtracts another total. |
 | `multiply(factor)` | Multiplies the total by a float, in place and with no rounding. |
+| `shorten(count)` | Keeps that many binary digits, from the highest 1 in the total's absolute value, and drops the rest in place. So the total moves toward zero, and a count of 0 makes it zero. An infinite or NaN total doesn't change. |
 | `compare(other)`, `==` | Compares exact values. `compare` gives -1, 0 or 1, or none for a NaN. |
 | `round(direction)` | Returns a float, or fails with `Overflow` if that would be too large. The failure's `substitute` is the infinity or largest float that IEEE 754 would give. |
 | `divided_by(divisor, direction)` | Returns the exact quotient of two totals, rounded once. It fails with `Undefined` if the divisor is zero. |
@@ -104,7 +105,9 @@ A summary's `add_all` costs what `sum` and `dot` do together, and its `add` take
 `multiply` takes under a microsecond at first, but it keeps every digit. A factor such as 1.005 adds
 13 characters to the total's text, and each call takes time in proportion to the total's length. A
 thousand such calls in a row take 4 ms, ten thousand 0.3 s and a hundred thousand 25 s. If you don't
-need all those digits, start again now and then from `Total.of(total.leading_floats(2))`.
+need all those digits, call `total.shorten(128)` now and then. That works on a total of any size, and
+loses less than one part in 2^127 each time. After shortening, the order of the terms can matter. No
+other call shortens a total.
 
 `Total.parse` takes text of any length, and a total that has merged a huge one stays large and slow.
 So limit the size of text from a source that you don't trust. Real totals need under 1,100 bytes,

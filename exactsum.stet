@@ -28,6 +28,8 @@ pub type Fraction = meaning.Fraction  // This is only for claims.
 pub type Overflow = rounding.Overflow
 pub type Summary = summary.Summary
 
+pub type DigitCount = Int where it >= 0
+
 // The total has digits below 2^-1074, which no float can carry. Only products and factors can
 // leave those.
 pub data Underflow {}
@@ -307,7 +309,7 @@ inline fn Total.merge_value(edit self, other: Total, negate: Bool) {
 }
 
 // Multiplies the total by the factor, keeping every digit. So each call can lengthen the total by
-// as many digits as the factor has.
+// as many digits as the factor has, which `shorten` can drop again.
 //
 // Infinities and NaNs multiply as floats do. A finite total counts as finite however large, and as
 // nonzero however small.
@@ -329,6 +331,21 @@ pub fn Total.multiply(edit self, factor: F64) {
     proof if @is_finite() { the_stand_in_has_its_sign(self) }
     @kind = Kind.of(rounded * factor)
   }
+}
+
+// Keeps `count` binary digits, from the highest 1 in the total's absolute value, and drops the
+// rest. So the total moves toward zero, and the order of its terms can then matter. A total that
+// isn't finite doesn't change.
+pub fn Total.shorten(edit self, count: DigitCount) {
+  claim never panics
+
+  if not @is_finite() { return }
+  numerator = @numerator()
+  dropped = numerator.magnitude.bit_length() - count
+  if dropped <= 0 { return }
+  size = numerator.magnitude.shr(dropped).shl(dropped)
+  kept = Integer.from_sign_and_magnitude(numerator.negative, size)
+  self = Total.from_fraction(kept, @tail.places())
 }
 
 // Returns false if any term or factor was an infinity or a NaN. A finite total may still be too

@@ -12,6 +12,14 @@ pub fn units_of(x: F64) -> Integer {
 
 pub fn units_of_product(a: F64, b: F64) -> Integer { units_of(a).mul(units_of(b)).shr(2148) }
 
+// Writes the number in binary, and turns each digit after the first `count` into a zero.
+pub fn leading_digits(number: Integer, count: Size) -> Integer {
+  digits = number.magnitude.to_radix(2)
+  kept = digits.first_bytes(count).pad_end(digits.size, '0')
+  size = Integer.parse_radix(kept, 2, kept.size) else panic("those are binary digits")
+  if number.negative { size.neg() } else { size }
+}
+
 // Returns the bits of the rounded float, or none if it's too large.
 pub fn rounded_bits(units: Integer, direction: Round) -> u64? {
   search(units.negative, direction, mark => units.abs().compare(mark))

@@ -1,4 +1,4 @@
-// Rounds a total to a float. This is the only place where digits are lost.
+// Rounds a total to a float. Only this and `Total.shorten` lose digits.
 
 part proofs/rounding
 

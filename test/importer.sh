@@ -38,11 +38,12 @@ fn print_summary(values: [F64], texts: [Text], direction: Round) {
   Console.print("{summary.population_deviation(direction)} {summary.sample_deviation(direction)}")
 }
 
-// Multiplying needs no exception for deep recursion.
-fn scale(edit total: Total, factor: F64) {
+// Multiplying and shortening need no exception for deep recursion.
+fn scale(edit total: Total, factor: F64, count: Int) {
   claim never panics
 
   total.multiply(factor)
+  if count >= 0 { total.shorten(count) }
 }
 
 fn main() {
@@ -59,7 +60,7 @@ fn main() {
     total.subtract(x)
     total.add_product(x, right[at])
     total.subtract_product(x, right[at])
-    scale(edit total, x)
+    scale(edit total, x, at)
   }
 
   for arg in args {
