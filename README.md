@@ -116,7 +116,7 @@ takes more than linear time.
 
 ## What's proved
 For totals, whether their terms come one at a time, in lists of any length or from other totals:
-- A finite total is exactly the sum of its floats and products.
+- A finite total is exactly the sum of its floats and products, until it's multiplied or shortened.
 - A total is finite exactly when all of its terms are. It's NaN if a term is NaN or zero times an
   infinity, or if it has infinities of both signs. Otherwise it's the infinity that it has.
 - The same terms give equal totals in any order or grouping, even with infinities and NaNs, and equal
@@ -146,6 +146,13 @@ For `multiply`:
 - Multiplying by 1 changes no total, and multiplying by -1 gives what subtracting it from zero gives.
 - A multiplied total is added to, merged, compared, rounded, divided, rooted, written and read as
   exactly as any other.
+
+For `shorten`:
+- A finite total keeps exactly its leading digits. One that has no more than the count stays as it is,
+  and a count of 0 gives zero. An infinite or NaN total doesn't change.
+- For a count n of 1 or more, a finite, nonzero total keeps its sign, never moves away from zero, and
+  loses less than one part in 2^(n−1).
+- Equal totals shorten to equal totals.
 
 For quotients, roots and summaries:
 - `divided_by`, `sqrt` and a summary's five figures give the exact value, correctly rounded in each of

@@ -338,6 +338,8 @@ pub fn Total.multiply(edit self, factor: F64) {
 // isn't finite doesn't change.
 pub fn Total.shorten(edit self, count: DigitCount) {
   claim never panics
+  claim @kind == old @kind
+  claim if @is_finite() { @value().is_same_as((old self).value().shortened(count)) }
 
   if not @is_finite() { return }
   numerator = @numerator()

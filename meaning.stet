@@ -110,6 +110,15 @@ pub spec fn Fraction.times(self, factor: F64) -> Fraction {
   Fraction { numerator: @numerator * steps_of(factor), denominator: @denominator * power(2, 1074) }
 }
 
+// The number's first `count` binary digits, from its highest 1, with zeros in place of the rest.
+// The denominator has to be a power of two, so that the numerator has the same digits.
+pub spec fn Fraction.shortened(self, count: Int) -> Fraction {
+  size = max(@numerator, -@numerator)
+  last_place = power(2, max(big.bit_size(size) - count, 0))
+  kept = size - size % last_place
+  Fraction { ..self, numerator: if @numerator < 0 { -kept } else { kept } }
+}
+
 pub spec fn Fraction.compare(self, other: Fraction) -> Int {
   if @is_same_as(other) { return 0 }
   if @numerator * other.denominator < other.numerator * @denominator { -1 } else { 1 }

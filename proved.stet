@@ -1,9 +1,9 @@
 // Laws about several calls. This file is only here for its proofs, and users can't import it.
 
-part proved_multiples, proved_summaries, proved_tails
+part proved_multiples, proved_shortening, proved_summaries, proved_tails
 
 import big
-import ./exactsum { Summary, Total }
+import ./exactsum { DigitCount, Summary, Total }
 import ./floats { Kind }
 import ./meaning {
   Fraction, exactly, kind_of, kind_of_product, kind_of_sum, rounds_to, steps_of, units_of,
