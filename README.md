@@ -18,11 +18,16 @@ fn main() {
   there.subtract_product(1e200, 1e200)
   message = "{there}"  // A total's text has every digit.
 
+  // You have to know that all of the message arrived, since a part of it can read as another total.
   here.merge(Total.parse(message) else panic("it's a total's own text"))
   Console.print("{here.round(:floor)} to {here.round(:ceiling)}")  // 0.3 to 0.30000000000000004
   Console.print("{here.to_floats()}")  // [0.30000000000000004, -2.7755575615628914e-17]
 }
 ```
+
+Text that's cut short can read as another value: 1234567 is `0x12d687`, and without its last byte
+that's 77160. So if you send a total or a summary as bare text, you must know that all of it arrived.
+Or send it as a field of a `Json` or `Bytes` record, which is refused if it's cut short.
 
 demo/main.stet is a longer example, which `stet build demo/main.stet -o tmp/demo && tmp/demo` runs.
 
@@ -67,6 +72,7 @@ fn main() {
   there.add(1000000001.0)
   message = "{there}"
 
+  // As with a total, you have to know that all of the message arrived.
   here.merge(Summary.parse(message) else panic("it's a summary's own text"))
   Console.print("{here.mean()} ± {here.sample_deviation()}")  // 1000000002 ± 1
 }
@@ -179,8 +185,8 @@ its parts have the laws. The proofs rely on the claims of Stet's `big` package a
 ## What's only tested
 - That a program which says `must not panic` can use every call. test/importer.sh proves one such
   program. Yours has to show that a dot product's lists have the same size.
-- That JSON and bytes carry a total or a summary. The proofs stop at the text that they write and
-  read.
+- That JSON and bytes carry a total or a summary, and refuse a record that's cut short. The proofs
+  stop at the text that they write and read.
 - That quotients, roots and figures default to the nearest float, and what the failures' messages say.
 - That text is written in lower case, with no zeros to spare.
 - That lists whose terms are of similar size are added by the fastest method. If they weren't, the

@@ -614,7 +614,8 @@ internal spec fn Total.is_written_as(self, text: [u8]) -> Bool {
   }
 }
 
-// Reads a total's text. Returns none for anything else, and never rounds.
+// Reads a total's text. Returns none for anything else, and never rounds. You have to know that the
+// text is all there, since one that's cut short can read as another total.
 pub fn Total.parse(text: Str) -> Total? {
   claim never panics
   claim (result is not none)

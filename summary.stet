@@ -233,7 +233,7 @@ spec fn Summary.is_written_as(self, text: [u8]) -> Bool {
 }
 
 // Reads a summary's text, with any count and any two totals that have no digits below 2^-2148.
-// Returns none for anything else.
+// Returns none for anything else. As with a total, you have to know that the text is all there.
 pub fn Summary.parse(text: Str) -> Summary? {
   claim never panics except ["deep recursion"]
   claim (result is not none)

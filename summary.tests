@@ -136,6 +136,27 @@ test "a summary can be sent as text, JSON or bytes" (changes: List<Change>) {
   expect_to_read_back(summary_after(changes))
 }
 
+data Message is Json, Bytes { total: Total, summary: Summary }
+
+// Bare text can't show that it was cut short, so README.md sends callers to these.
+fn expect_every_cut_to_be_refused(message: Message) {
+  (text, encoded) = (json.encode(message), bytes.encode(message))
+  expect json.try_decode<Message>(text) == message and bytes.try_decode<Message>(encoded) == message
+  for size in 0..text.size { expect json.try_decode<Message>(text[..size]) is none }
+  for size in 0..encoded.size { expect bytes.try_decode<Message>(encoded[..size]) is none }
+}
+
+test "a JSON or bytes record that's cut short is refused" {
+  expect_every_cut_to_be_refused(Message {
+    total: Total.of([1234567.0]),
+    summary: Summary.of([19.99, 5.01, 0.35]),
+  })
+}
+
+test "any record that's cut short is refused" (x: F64, changes: List<Change>) {
+  expect_every_cut_to_be_refused(Message { total: Total.of([x]), summary: summary_after(changes) })
+}
+
 test "a count reads back however many digits it has" {
   text = "{each("", "-")}{"9".repeat(big.max_decimal_digits + 1)} 0x1 0x1"
   expect "{parsed(text)}" == text

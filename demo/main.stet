@@ -7,6 +7,7 @@ import random
 // What each machine would send back. A total's text has all of its digits.
 fn exact_reply(share: [F64]) -> Text { "{Total.of(share)}" }
 
+// Each reply has to have arrived in full, since a part of one can read as another total.
 fn combined(replies: [Text]) -> Total {
   var total = Total.new()
   for reply in replies {
