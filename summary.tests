@@ -388,3 +388,12 @@ test "by default a figure rounds to the nearest float, and a tie to the even one
   expect parsed("1 0x{plain} 0x0").sum.divided_by(Total.of([1.0])) == nearest
   expect parsed("1 0x{squared} 0x0").sum.sqrt() == nearest
 }
+
+// The size that README.md tells a reader to allow.
+const max_summary_text = 1100
+
+test "a summary of the largest and smallest floats fits the size limit" {
+  text = "{Summary.of([F64.max_value(), 5e-324])}"
+  expect text.size == 1583
+  expect text.size <= max_summary_text
+}
