@@ -389,11 +389,47 @@ test "by default a figure rounds to the nearest float, and a tie to the even one
   expect parsed("1 0x{squared} 0x0").sum.sqrt() == nearest
 }
 
-// The size that README.md tells a reader to allow.
+// The sizes that README.md tells a reader to allow.
+const max_total_text = 1100
 const max_summary_text = 1100
 
 test "a summary of the largest and smallest floats fits the size limit" {
   text = "{Summary.of([F64.max_value(), 5e-324])}"
   expect text.size == 1583
   expect text.size <= max_summary_text
+}
+
+fn repeated(change: Change, times: u64) -> Summary {
+  var summary = Summary.new(), doubled = summary_after([change])
+  for bit in 0..64 {
+    if (times >> bit) & 1 == 1 { summary.merge(doubled) }
+    doubled.merge(doubled)
+  }
+
+  summary
+}
+
+test "any summary of under 2^64 additions and removals fits the size limits" (
+  runs: List<(Sample, Bool, u64)>,
+) {
+  var summary = Summary.new(), left = u64.max_value()
+  for (x, is_removal, wanted) in runs {
+    times = min(wanted, left)
+    summary.merge(repeated(if is_removal { :remove(x.float()) } else { :add(x.float()) }, times))
+    left -= times
+  }
+
+  expect "{summary.sum}".size <= max_total_text
+    and "{summary.sum_of_squares}".size <= max_total_text
+  expect "{summary}".size <= max_summary_text
+}
+
+// Each of its parts has a minus sign, and as many digits as it can at both ends. No total of that
+// many products is longer than its sum of squares.
+test "the longest summary fits the size limits" {
+  var summary = Summary.new()
+  summary.subtract_summary(repeated(:add(F64.max_value()), u64.max_value() - 1))
+  summary.subtract_summary(Summary.of([5e-324]))
+  expect "{summary.sum_of_squares}".size == 1069 <= max_total_text
+  expect "{summary}".size == 1637 <= max_summary_text
 }
