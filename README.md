@@ -115,10 +115,10 @@ need all those digits, call `total.shorten(128)` now and then. That works on a t
 loses less than one part in 2^127 each time. After shortening, the order of the terms can matter. No
 other call shortens a total.
 
-`Total.parse` takes text of any length, and a total that has merged a huge one stays large and slow.
-So limit the size of text from a source that you don't trust. Real totals need under 1,100 bytes,
-unless they've been multiplied. The same goes for `Summary.parse`, where a huge count or variance
-takes more than linear time.
+`Total.parse` and `Summary.parse` take text of any length. A total that has merged a huge one stays
+large and slow, and a summary's huge count or variance takes more than linear time. So limit the size
+of text from a source that you don't trust: 1,100 bytes is enough for a total, and 1,700 for a summary.
+Both limits are for fewer than 2^64 additions and removals, with no multiplying.
 
 ## What's proved
 For totals, whether their terms come one at a time, in lists of any length or from other totals:
@@ -188,6 +188,6 @@ its parts have the laws. The proofs rely on the claims of Stet's `big` package a
 - That JSON and bytes carry a total or a summary, and refuse a record that's cut short. The proofs
   stop at the text that they write and read.
 - That quotients, roots and figures default to the nearest float, and what the failures' messages say.
-- That text is written in lower case, with no zeros to spare.
+- That text is written in lower case, with no zeros to spare, and fits the size limits above.
 - That lists whose terms are of similar size are added by the fastest method. If they weren't, the
   answers would be the same.

@@ -391,7 +391,7 @@ test "by default a figure rounds to the nearest float, and a tie to the even one
 
 // The sizes that README.md tells a reader to allow.
 const max_total_text = 1100
-const max_summary_text = 1100
+const max_summary_text = 1700
 
 test "a summary of the largest and smallest floats fits the size limit" {
   text = "{Summary.of([F64.max_value(), 5e-324])}"
