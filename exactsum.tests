@@ -730,3 +730,14 @@ test "a shortened total doesn't store the far digits that it dropped" {
   total = Total.of([each(1.0, -1.0)]).times(List.filled(100, 1.005))
   expect not total.is_whole() and total.shortened(128).is_whole()
 }
+
+test "any number of spare zeros is read, and none is written" {
+  total = Total.parse("0x1.8{"0".repeat(each(536, 537, 5000))}")
+  expect total == Total.of([1.5]) and total?.text() == "0x1.8"
+}
+
+test "a spare zero after a digit below one unit is read, and isn't written" {
+  total = Total.parse("0x0.{"0".repeat(537)}10")
+  expect total == Total.of([0.0625]).times([smallest, smallest])
+  expect total?.text() == "0x0.{"0".repeat(537)}1"
+}

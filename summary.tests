@@ -188,6 +188,8 @@ test "text, JSON and bytes refuse what isn't a summary's" {
     "٢ 0x4 0xa",
     "2 0x4.{"0".repeat(537)}1 0xa",
     "2 0x4 0xa.{"0".repeat(537)}1",
+    "2 0x0.{"0".repeat(537)}10 0xa",
+    "2 0x4 0x0.{"0".repeat(537)}10",
     "2 0x4.{"0".repeat(538)} 0xa",
   )
 
@@ -195,6 +197,12 @@ test "text, JSON and bytes refuse what isn't a summary's" {
   expect Summary.parse(text) is none
   expect json.try_decode<Report>(json.encode(raw)) is none
   expect bytes.try_decode<Report>(bytes.encode(raw)) is none
+}
+
+test "a summary's totals may have any number of spare zeros" {
+  zeros = "0".repeat(each(536, 537, 5000))
+  expect Summary.parse("1 0x1.8{zeros} 0x2.4") == Summary.of([1.5])
+  expect Summary.parse("1 0x1.8 0x2.4{zeros}") == Summary.of([1.5])
 }
 
 type Figure = mean | population_variance | sample_variance | population_deviation | sample_deviation
