@@ -741,3 +741,19 @@ test "a spare zero after a digit below one unit is read, and isn't written" {
   expect total == Total.of([0.0625]).times([smallest, smallest])
   expect total?.text() == "0x0.{"0".repeat(537)}1"
 }
+
+test "spare zeros never change whether a total is read, or its value" (start: Fine, zeros: u16) {
+  written = "{start.total()}"
+  text = if written.has('.') { written } else { "{written}.0" }
+  padded = text + "0".repeat(zeros % 2000)
+  expect Total.parse(padded) == start.total()
+
+  is_whole = start.model().magnitude.low_bits(fine_places).is_zero()
+  for (first, second) in [(padded, "0x0"), ("0x0", padded), (padded, padded)] {
+    summary = Summary.parse("1 {first} {second}")
+    expect (summary is not none) == is_whole
+    if summary is some(read) {
+      expect read.sum == parsed(first) and read.sum_of_squares == parsed(second)
+    }
+  }
+}

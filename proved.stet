@@ -214,6 +214,14 @@ proof fn a_text_has_one_total(total: Total, text: [u8]) {
   }
 }
 
+// The harm would be a good text that's refused or misread because its sender padded it.
+pub proof fn spare_zeros_change_nothing(text: Str, padded: Str) {
+  require text.cut('.').1 is some(fraction) and fraction.size > 0
+  require padded.starts_with(text), every i in text.size..padded.size { padded[i] == '0' }
+
+  claim Total.parse(padded) == Total.parse(text)
+}
+
 // JSON and the other formats call `read`, so they refuse whatever `parse` does.
 pub fn formats_read_as_parse_does(text: Str) -> Bool {
   claim result
