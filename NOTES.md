@@ -1,12 +1,7 @@
 # Notes
 
 ## Open questions
-- **May `Total.parse` read more than it did?** Multiplying can leave digits below 2^-2148, where
-  totals used to end. Rules 1 and 8 say that they're kept and read back, which outranks "the other
-  calls keep their answers". So text with more than 537 digits after the point is now read, unless it
-  ends in a zero. Older versions of the package refuse such text.
-- **Should `Summary.parse` read those longer texts too?** It's taken not to, since "summaries don't
-  need this" and no summary can write one. It reads just the texts that it did before.
+None.
 
 ## Rules that must always hold
 1. Nothing is lost: a total is exactly the sum of the floats and products that went into it.
@@ -31,6 +26,8 @@
 14. Multiplying by 1 changes no total, and multiplying by -1 gives what subtracting it from zero gives.
 15. Shortening a finite, nonzero total to n digits, for n of 1 or more, keeps its sign, never moves it
     away from zero, and loses less than one part in 2^(n−1). Equal totals shorten to equal totals.
+16. Where a total's text has digits after the point, adding zeros to them at the end never changes
+    whether it's read, or what it's worth.
 
 ## Other rules
 - Overflow follows IEEE 754, even toward zero: a result is rounded as if exponents had no limit, and
@@ -45,8 +42,8 @@
 - `shorten` takes any Int from 0 up. A negative number isn't a count, so its type rules that out.
 - Infinities and NaNs multiply as floats do, so zero times an infinity is NaN. It's the total's value
   that's multiplied, and a finite total counts as finite however large, and as nonzero however small.
-- Text has no exponent. It may have more than 537 hexadecimal digits after the point only if the last
-  isn't zero. Anything else is refused. Capital digits and extra zeros are read, but never written.
+- Text has no exponent, and may have any number of hexadecimal digits after the point. Capital digits
+  and extra zeros are read, but never written.
 - Dividing by a zero total is undefined, whatever is divided. So is the root of a total below zero,
   minus infinity included.
 - Otherwise infinities and NaNs divide and take roots as floats do, and a finite total counts as
@@ -59,6 +56,6 @@
 - Otherwise the mean of a sum that isn't finite is that infinity or NaN. The other four figures are
   NaN if S or Q isn't finite, and undefined if the exact variance is negative.
 - A summary's text is its count in decimal and the texts of S and Q, with single spaces between. Any
-  count (digits, perhaps after a minus sign) with any two totals' texts that have at most 537 digits
-  after the point is read, and nothing else. Spare zeros are never written.
+  count (digits, perhaps after a minus sign) with any two totals whose values have no digits below
+  2^-2148 is read, however they're padded, and nothing else. Spare zeros are never written.
 - Adding a list to a summary costs about what its sum and dot product cost together.

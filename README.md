@@ -141,7 +141,9 @@ For totals, whether their terms come one at a time, in lists of any length or fr
 - A total's text is worth exactly the total and reads back as an equal one, and equal totals have the
   same text.
 - `Total.parse` reads `inf`, `-inf`, `nan` and hexadecimal such as `-0x1f.8`, with no rounding, and
-  nothing else. It refuses an exponent, and more than 537 digits after the point if the last is zero.
+  nothing else. It refuses an exponent.
+- Adding zeros to the end of the digits after the point never changes whether a total's text is read,
+  or what it's worth.
 
 For `multiply`:
 - A finite total times a finite factor is exactly their product, however large or small. So it's zero
@@ -169,8 +171,9 @@ For quotients, roots and summaries:
 - `:floor` and `:ceiling` enclose a mean and a total's root.
 - The variance of a list of values is never negative.
 - Adding a finite value and removing it restores the summary.
-- A summary's text reads back as an equal one. `Summary.parse` accepts any count with any two totals'
-  texts that have at most 537 digits after the point, at their exact values, and nothing else.
+- A summary's text reads back as an equal one. `Summary.parse` accepts any count with any two totals
+  whose values have no digits below 2^-2148, however they're padded. It reads their exact values, and
+  accepts nothing else.
 
 No call panics, for any input, except in these cases:
 - Memory runs out.

@@ -55,8 +55,7 @@ fn all_digits(number: Nat, fraction_digits: Size) -> Text {
   digits
 }
 
-// Returns a numerator and places, as `format` takes them. Returns none if the text is malformed, or
-// ends in a zero that's below one unit.
+// Returns a numerator and places, as `format` takes them. Returns none if the text is malformed.
 pub fn parse(text: Str) -> (Integer, Size)? {
   claim if result is some((numerator, places)) {
     units_of_text(text) == over_power_of_two(numerator.value(), places)
@@ -79,7 +78,6 @@ fn parse_numeral(numeral: Str) -> (Nat, Size)? {
 
   (whole, after_point) = numeral.cut('.')
   fraction = after_point else "0"
-  if fraction.size > unit_digits and fraction.ends_with("0") { return none }
   point = 4 * max(fraction.size, unit_digits)
   proof four_bits_to_a_digit(point / 4)
   above = (try parse_digits(whole)).shl(point)

@@ -30,8 +30,9 @@ test "a digit below one unit is read, and not dropped" {
   expect parse("0x0.{"0".repeat(537)}1") == (Integer.from_int(1), 4)
 }
 
-test "a spare zero below one unit is refused" {
-  expect parse("0x1.{"0".repeat(537)}{each("0", "10")}") is none
+test "a spare zero below one unit is read" {
+  expect parse("0x1.{"0".repeat(538)}") == (units_of(1.0).shl(4), 4)
+  expect parse("0x1.{"0".repeat(537)}10") == (units_of(1.0).shl(8).add_int(16), 8)
 }
 
 test "whatever is read can be written and read again" (text: Text) {

@@ -361,12 +361,11 @@ pub spec fn units_of_text(text: [u8]) -> Fraction? {
   size.negated()
 }
 
-// The same for the part after "0x". A unit is 16^-537, and digits below that can't end in a zero.
+// The same for the part after "0x". A unit is 16^-537.
 pub spec fn units_of_numeral(numeral: [u8]) -> Fraction? {
   (whole, after_point) = numeral.cut('.')
   fraction = after_point else ['0']
   if whole.size == 0 or fraction.size == 0 { return none }
-  if fraction.size > 537 and fraction.last() == '0' { return none }
   if not are_digits(whole) or not are_digits(fraction) { return none }
   size = max(fraction.size, 537)
   Fraction {
@@ -392,9 +391,9 @@ pub spec fn count_of_text(text: [u8]) -> Int? {
   if text.starts_with("-") { -value_of_digits(digits, 10) } else { value_of_digits(digits, 10) }
 }
 
-// Whether a text is a total's, with no digits below one unit.
+// Whether a text is a total's, and its value has no digits below one unit.
 pub spec fn is_whole_totals_text(text: [u8]) -> Bool {
-  if units_of_text(text) is some(written) { return written.denominator == 1 }
+  if units_of_text(text) is some(written) { return written.numerator % written.denominator == 0 }
   text == "inf" or text == "-inf" or text == "nan"
 }
 

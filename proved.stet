@@ -5,6 +5,7 @@ part proved_multiples, proved_shortening, proved_summaries, proved_tails
 import big
 import ./exactsum { DigitCount, Summary, Total }
 import ./floats { Kind }
+import ./hexadecimal
 import ./meaning {
   Fraction, exactly, kind_of, kind_of_product, kind_of_sum, rounds_to, steps_of, units_of,
 }
@@ -215,11 +216,32 @@ proof fn a_text_has_one_total(total: Total, text: [u8]) {
 }
 
 // The harm would be a good text that's refused or misread because its sender padded it.
-pub proof fn spare_zeros_change_nothing(text: Str, padded: Str) {
+pub fn spare_zeros_change_nothing(text: Str, padded: Str) -> Bool {
   require text.cut('.').1 is some(fraction) and fraction.size > 0
-  require padded.starts_with(text), every i in text.size..padded.size { padded[i] == '0' }
+  proved require padded.starts_with(text), every i in text.size..padded.size { padded[i] == '0' }
 
-  claim Total.parse(padded) == Total.parse(text)
+  claim result
+
+  (plain, long) = (Total.parse(text), Total.parse(padded))
+  proof hexadecimal.padding_changes_nothing(text, padded)
+  proof a_point_is_in_no_word(text, padded)
+  proof if plain is some(total)
+      and meaning.units_of_text(text) is some(written)
+      and meaning.units_of_text(padded) is some(longer) {
+    fractions.sameness_chains(total.value(), written, longer)
+    a_text_has_one_total(total, padded)
+  }
+
+  long == plain
+}
+
+proof fn a_point_is_in_no_word(text: [u8], padded: [u8]) {
+  require text.cut('.').1 is not none, padded.starts_with(text)
+
+  claim text != "inf" and text != "-inf" and text != "nan"
+  claim padded != "inf" and padded != "-inf" and padded != "nan"
+
+  prove padded[text.cut('.').0.size] == '.'
 }
 
 // JSON and the other formats call `read`, so they refuse whatever `parse` does.

@@ -213,8 +213,8 @@ pub Summary is Shown, FromText {
 
     (count, sum, sum_of_squares) = (@count.decimal(), @sum.text(), @sum_of_squares.text())
     proof count_reads_back(@count.value())
-    proof the_text_is_whole_too(@sum, sum)
-    proof the_text_is_whole_too(@sum_of_squares, sum_of_squares)
+    proof the_text_is_whole_if_the_total_is(@sum, sum)
+    proof the_text_is_whole_if_the_total_is(@sum_of_squares, sum_of_squares)
     proof totals_text_has_no_space(sum)
     proof fields_come_apart(count, sum, sum_of_squares)
     "{count} {sum} {sum_of_squares}"
@@ -232,8 +232,9 @@ spec fn Summary.is_written_as(self, text: [u8]) -> Bool {
     and @sum_of_squares.is_written_as(sum_of_squares)
 }
 
-// Reads a summary's text, with any count and any two totals that have no digits below 2^-2148.
-// Returns none for anything else. As with a total, you have to know that the text is all there.
+// Reads a summary's text, with any count and any two totals whose values have no digits below
+// 2^-2148. Returns none for anything else. As with a total, you have to know that the text is all
+// there.
 pub fn Summary.parse(text: Str) -> Summary? {
   claim never panics except ["deep recursion"]
   claim (result is not none)
@@ -257,6 +258,7 @@ fn parse_total(text: Str) -> Total? {
   claim if result is some(total) { total.is_whole() and total.is_written_as(text) }
 
   total = try Total.parse(text)
+  proof the_text_is_whole_if_the_total_is(total, text)
   if total.is_whole() { total } else { none }
 }
 

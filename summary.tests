@@ -115,6 +115,7 @@ test "any count is read with any two totals, and spare zeros aren't written" {
     ("-00 -0x0 0x0.0", "0 0x0 0x0"),
     ("-007 nan -inf", "-7 nan -inf"),
     ("0 0x1.8 -0x1", "0 0x1.8 -0x1"),
+    ("2 0x4.{"0".repeat(538)} 0xa", "2 0x4 0xa"),
   )
 
   expect Summary.parse(text) == parsed(written)
@@ -190,7 +191,6 @@ test "text, JSON and bytes refuse what isn't a summary's" {
     "2 0x4 0xa.{"0".repeat(537)}1",
     "2 0x0.{"0".repeat(537)}10 0xa",
     "2 0x4 0x0.{"0".repeat(537)}10",
-    "2 0x4.{"0".repeat(538)} 0xa",
   )
 
   raw = RawReport { summary: text }

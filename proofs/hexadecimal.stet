@@ -85,3 +85,57 @@ proof fn point_is_placed(digits: [u8], whole: [u8], fraction: [u8]) {
     prove written.is_same_as(exact)
   }
 }
+
+spec fn is_padding_of(padded: [u8], text: [u8]) -> Bool {
+  padded.size >= text.size
+    and padded[..text.size] == text
+    and every i in text.size..padded.size { padded[i] == '0' }
+}
+
+proof fn trailing_zeros_scale(digits: [u8], padded: [u8]) {
+  require is_padding_of(padded, digits)
+
+  claim number_of(padded) == number_of(digits) * power(16, padded.size - digits.size)
+  claim are_digits(padded) == are_digits(digits)
+
+  digits_split(padded, digits.size)
+  zeros_are_zero(padded[digits.size..])
+}
+
+spec fn are_worth_the_same(left: meaning.Fraction?, right: meaning.Fraction?) -> Bool {
+  if left is some(a) and right is some(b) {
+    a.denominator > 0 and b.denominator > 0 and a.is_same_as(b)
+  } else {
+    left is none and right is none
+  }
+}
+
+proof fn padding_leaves_a_numeral_alone(numeral: [u8], padded: [u8]) {
+  require is_padding_of(padded, numeral), numeral.cut('.').1 is some(digits) and digits.size > 0
+
+  claim are_worth_the_same(units_of_numeral(numeral), units_of_numeral(padded))
+
+  point = numeral.cut('.').0.size
+  prove padded.find('.') == point
+  (fraction, longer) = (numeral[point + 1..], padded[point + 1..])
+  trailing_zeros_scale(fraction, longer)
+  if units_of_numeral(numeral) is some(short) and units_of_numeral(padded) is some(long) {
+    (size, longer_size) = (max(fraction.size, unit_digits), max(longer.size, unit_digits))
+    added = longer_size - size
+    big.exponents_add(16, size, added)
+    big.exponents_add(16, size - unit_digits, added)
+    big.exponents_add(16, size - fraction.size, added)
+    big.exponents_add(16, longer.size - fraction.size, longer_size - longer.size)
+    prove long.numerator == short.numerator * power(16, added)
+    prove long.denominator == short.denominator * power(16, added)
+  }
+}
+
+pub proof fn padding_changes_nothing(text: [u8], padded: [u8]) {
+  require is_padding_of(padded, text), text.cut('.').1 is some(digits) and digits.size > 0
+
+  claim are_worth_the_same(units_of_text(text), units_of_text(padded))
+
+  if text.starts_with("0x") { padding_leaves_a_numeral_alone(text[2..], padded[2..]) }
+  if text.starts_with("-0x") { padding_leaves_a_numeral_alone(text[3..], padded[3..]) }
+}
