@@ -34,3 +34,38 @@ test "two full accumulators merge without overflowing a limb" {
   for _ in 0..5 { left.merge(right, negate) }
   expect left.to_integer() == Integer.from_int(largest_piece).mul_int(6 * max_load).shl(63)
 }
+
+// Numbers of a few lengths, which cancel each other in part or in full.
+type Length = short | long | longer
+type Step = merge(Length, i8, Bool) | add(Piece, Position) | force_carry
+
+test "it keeps no more limbs than its number needs, however that was reached" (steps: List<Step>) {
+  var accumulator = Accumulator.new(), expected = Integer.from_int(0)
+  for step in steps {
+    match step {
+      :merge(length, offset, negate) => {
+        number = Integer.from_int(1).shl(4200 + 500 * Int(length)).add_int(offset)
+        accumulator.merge(Accumulator.from_integer(number), negate)
+        expected = if negate { expected.sub(number) } else { expected.add(number) }
+      }
+      :add(piece, position) => {
+        accumulator.add(piece, position)
+        expected = expected.add(Integer.from_int(piece).shl(position))
+      }
+      :force_carry => for _ in 0..max_load { accumulator.add(0, 0) }
+    }
+
+    expect accumulator.to_integer() == expected
+    expect accumulator.limbs.size <= max(first_limb_count, expected.magnitude.limbs.size) + 1
+  }
+}
+
+test "long numbers that cancel leave no limbs behind, even if none of their limbs match" {
+  negate = each(false, true)
+  round = Integer.from_int(1).shl(64 * 1000)
+  var accumulator = Accumulator.new()
+  accumulator.merge(Accumulator.from_integer(round), negate)
+  accumulator.merge(Accumulator.from_integer(round.sub_int(1)), not negate)
+  expect accumulator.to_integer() == Integer.from_int(if negate { -1 } else { 1 })
+  expect accumulator.limbs.size <= first_limb_count + 1
+}

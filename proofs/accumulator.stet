@@ -83,3 +83,10 @@ proof fn worth_of_words(words: [u64], limbs: [i128], negate: Bool) {
     next_word(words, last)
   }
 }
+
+// Reading an accumulator takes time in proportion to its limbs. So the harm would be a small number
+// that keeps many, as a huge one might leave behind.
+pub proof fn length_follows_value(accumulator: Accumulator) {
+  spec (count, value) = (accumulator.limbs.size, accumulator.value())
+  claim count <= first_limb_count + 1 or max(value, -value) >= power(2, 64 * (count - 2))
+}
