@@ -58,4 +58,6 @@ None.
 - A summary's text is its count in decimal and the texts of S and Q, with single spaces between. Any
   count (digits, perhaps after a minus sign) with any two totals whose values have no digits below
   2^-2148 is read, however they're padded, and nothing else. Spare zeros are never written.
+- A finite total is about as quick to use as an equal one that was read from its text, whatever it
+  once held. So is a summary.
 - Adding a list to a summary costs about what its sum and dot product cost together.

@@ -115,10 +115,10 @@ need all those digits, call `total.shorten(128)` now and then. That works on a t
 loses less than one part in 2^127 each time. After shortening, the order of the terms can matter. No
 other call shortens a total.
 
-`Total.parse` and `Summary.parse` take text of any length. A total that has merged a huge one stays
-large and slow, and a summary's huge count or variance takes more than linear time. So limit the size
-of text from a source that you don't trust: 1,100 bytes is enough for a total, and 1,700 for a summary.
-Both limits are for fewer than 2^64 additions and removals, with no multiplying.
+`Total.parse` and `Summary.parse` take text of any length. A total that has merged a huge one is slow
+until that's subtracted again, and a summary's huge count or variance takes more than linear time. So
+limit the size of text from a source that you don't trust: 1,100 bytes is enough for a total, and 1,700
+for a summary. Both limits are for fewer than 2^64 additions and removals, with no multiplying.
 
 ## What's proved
 For totals, whether their terms come one at a time, in lists of any length or from other totals:
@@ -191,6 +191,8 @@ its parts have the laws. The proofs rely on the claims of Stet's `big` package a
 - That JSON and bytes carry a total or a summary, and refuse a record that's cut short. The proofs
   stop at the text that they write and read.
 - That quotients, roots and figures default to the nearest float, and what the failures' messages say.
+- How quick calls are after shortening, or after a huge total is subtracted again. What's proved is
+  that the digits from 2^-2148 up take at most one word more than they need, or than a new total has.
 - That text is written in lower case, with no zeros to spare, and fits the size limits above.
 - That lists whose terms are of similar size are added by the fastest method. If they weren't, the
   answers would be the same.

@@ -24,6 +24,7 @@ const max_load = 1000
 // `load` counts the pieces since the last carry.
 pub type Accumulator { limbs: List<i128>, load: Int }
   claim @limbs.size >= first_limb_count and 0 <= @load <= max_load and is_within(@limbs, @load)
+  claim is_compact(@limbs)
 
 // The number that it holds.
 pub spec fn Accumulator.value(self) -> Int { worth(@limbs) }
@@ -36,6 +37,14 @@ spec fn worth(limbs: [i128]) -> Int {
 // Whether no limb is larger than `load` pieces could make it.
 spec fn is_within(limbs: [i128], load: Int) -> Bool {
   every limb in limbs { -load * (1 << 116) <= limb <= load * (1 << 116) }
+}
+
+// Whether the top two limbs don't cancel, which makes the number too large to need many fewer.
+// That's only asked of limbs above those that `add` can change.
+spec fn is_compact(limbs: [i128]) -> Bool {
+  if limbs.size < first_limb_count + 2 { return true }
+  top = limbs[limbs.size - 1] * radix + limbs[limbs.size - 2]
+  max(top, -top) >= radix
 }
 
 pub fn Accumulator.new() -> Accumulator {
@@ -102,6 +111,7 @@ pub fn Accumulator.merge(edit self, other: Accumulator, negate: Bool) {
 
   proof worth_of_sum(before, other.limbs, @limbs, negate)
   @load += other.load
+  compact(edit @limbs, @load)
   carry_if_full(edit @limbs, edit @load)
 }
 
@@ -109,6 +119,30 @@ inline fn carry_if_full(edit limbs: List<i128>, edit load: Int) {
   if load > max_load {
     carry(edit limbs)
     load = 1
+    compact(edit limbs, load)
+  }
+}
+
+// Folds the top limb into the one below, for as long as the two nearly cancel. Limbs have their own
+// signs, so a small number can have high ones that aren't zero.
+fn compact(edit limbs: List<i128>, load: Int) {
+  proved require limbs.size >= first_limb_count, 0 <= load <= 2 * max_load, is_within(limbs, load)
+
+  claim worth(limbs) == worth(old limbs)
+  claim limbs.size >= first_limb_count and is_within(limbs, load) and is_compact(limbs)
+
+  while limbs.size > first_limb_count {
+    invariant limbs.size >= first_limb_count and is_within(limbs, load)
+    invariant worth(limbs) == worth(old limbs)
+    decreases limbs.size
+
+    below = limbs.size - 2
+    high = limbs[below + 1] + limbs[below] / radix
+    if not (-1 <= high <= 1) { break }
+    spec before = limbs
+    limbs[below] = high * radix + limbs[below] % radix
+    limbs.truncate(below + 1)
+    proof folding_keeps_worth(before, limbs)
   }
 }
 

@@ -84,9 +84,43 @@ proof fn worth_of_words(words: [u64], limbs: [i128], negate: Bool) {
   }
 }
 
+proof fn folding_keeps_worth(before: [i128], after: [i128]) {
+  spec last = after.size - 1
+
+  require last >= 0, before.size == after.size + 1, after[..last] == before[..last]
+  require after[last] == before[last + 1] * radix + before[last]
+
+  claim worth(after) == worth(before)
+
+  next_limb(before, last)
+  next_limb(before, last + 1)
+  next_limb(after, last)
+}
+
+proof fn worth_is_bounded(limbs: [i128]) {
+  require is_within(limbs, max_load)
+
+  claim max(worth(limbs), -worth(limbs)) <= (1 << 63) * power(2, 64 * limbs.size)
+
+  last = limbs.size - 1
+  if last >= 0 {
+    worth_is_bounded(limbs[..last])
+    next_limb(limbs, last)
+  }
+}
+
 // Reading an accumulator takes time in proportion to its limbs. So the harm would be a small number
 // that keeps many, as a huge one might leave behind.
 pub proof fn length_follows_value(accumulator: Accumulator) {
   spec (count, value) = (accumulator.limbs.size, accumulator.value())
   claim count <= first_limb_count + 1 or max(value, -value) >= power(2, 64 * (count - 2))
+
+  if count > first_limb_count + 1 {
+    limbs = accumulator.limbs
+    worth_is_bounded(limbs[..count - 2])
+    next_limb(limbs, count - 2)
+    next_limb(limbs, count - 1)
+    top = limbs[count - 1] * radix + limbs[count - 2]
+    prove value == worth(limbs[..count - 2]) + top * power(2, 64 * (count - 2))
+  }
 }
