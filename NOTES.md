@@ -1,7 +1,11 @@
 # Notes
 
 ## Open questions
-None.
+- **Should shortening also speed up a total that's far outside the floats' range?** "Later calls spend
+  no time on the dropped digits" is taken to mean that a shortened total is as quick as an equal one
+  read from its text. Totals have no exponent, so the zeros between the kept digits and the point
+  still take time, even where they replace dropped digits. A total of ten million `f`s takes 4 ms to
+  round, shortened or not. Saving that would take an exponent in every call.
 
 ## Rules that must always hold
 1. Nothing is lost: a total is exactly the sum of the floats and products that went into it.

@@ -115,6 +115,10 @@ need all those digits, call `total.shorten(128)` now and then. That works on a t
 loses less than one part in 2^127 each time. After shortening, the order of the terms can matter. No
 other call shortens a total.
 
+A moving average of 300,000 readings, shortened after each, takes half a second. But the zeros between
+a total's digits and the point still count toward its length, so one that's far outside the floats'
+range is slower: 300,000 factors of 0.1, shortened after each 100, take about 3 s.
+
 `Total.parse` and `Summary.parse` take text of any length. A total that has merged a huge one is slow
 until that's subtracted again, and a summary's huge count or variance takes more than linear time. So
 limit the size of text from a source that you don't trust: 1,100 bytes is enough for a total, and 1,700

@@ -1,4 +1,7 @@
 # Reviews
+The owner has since decided on every point below. Points 1, 2, 6 and 8 of the first review and points
+1 and 2 of the second led to changes, which README.md describes. The rest stay as built, and so does
+the refusal in point 8 of a summary whose totals have digits below 2^-2148.
 
 ## 2027-01-07, at eb61ff7
 **No bug found.**
