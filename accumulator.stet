@@ -132,8 +132,8 @@ fn compact(edit limbs: List<i128>, load: Int) {
   claim limbs.size >= first_limb_count and is_within(limbs, load) and is_compact(limbs)
 
   while limbs.size > first_limb_count {
-    invariant limbs.size >= first_limb_count and is_within(limbs, load)
-    invariant worth(limbs) == worth(old limbs)
+    // A folded limb is under twice the radix, which is far less than one piece can add.
+    invariant is_within(limbs, load) and worth(limbs) == worth(old limbs)
     decreases limbs.size
 
     below = limbs.size - 2

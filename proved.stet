@@ -222,26 +222,8 @@ pub fn spare_zeros_change_nothing(text: Str, padded: Str) -> Bool {
 
   claim result
 
-  (plain, long) = (Total.parse(text), Total.parse(padded))
   proof hexadecimal.padding_changes_nothing(text, padded)
-  proof a_point_is_in_no_word(text, padded)
-  proof if plain is some(total)
-      and meaning.units_of_text(text) is some(written)
-      and meaning.units_of_text(padded) is some(longer) {
-    fractions.sameness_chains(total.value(), written, longer)
-    a_text_has_one_total(total, padded)
-  }
-
-  long == plain
-}
-
-proof fn a_point_is_in_no_word(text: [u8], padded: [u8]) {
-  require text.cut('.').1 is not none, padded.starts_with(text)
-
-  claim text != "inf" and text != "-inf" and text != "nan"
-  claim padded != "inf" and padded != "-inf" and padded != "nan"
-
-  prove padded[text.cut('.').0.size] == '.'
+  Total.parse(padded) == Total.parse(text)
 }
 
 // JSON and the other formats call `read`, so they refuse whatever `parse` does.

@@ -66,14 +66,7 @@ pub proof fn equal_totals_shorten_alike(left: Total, right: Total, count: DigitC
 
   claim shortened(left, count) == shortened(right, count)
 
-  if left.is_finite() {
-    exactsum.equal_values_have_equal_parts(left, right)
-    fractions.sameness_chains(
-      shortened(left, count).value(),
-      left.value().shortened(count),
-      shortened(right, count).value(),
-    )
-  }
+  if left.is_finite() { exactsum.equal_values_have_equal_parts(left, right) }
 }
 
 // Such a total is `digits`, which fit in the count, with any number of zeros after them.
@@ -86,7 +79,6 @@ pub proof fn a_short_total_stays(total: Total, count: DigitCount, digits: Int, z
   claim shortened(total, count) == total
 
   only_zeros_are_dropped(digits, zeros, count)
-  prove total.value().shortened(count) == total.value()
 }
 
 proof fn only_zeros_are_dropped(digits: Int, zeros: Int, count: Int) {
@@ -98,8 +90,6 @@ proof fn only_zeros_are_dropped(digits: Int, zeros: Int, count: Int) {
 
   big.exponents_add(2, count, zeros)
   big.bit_size_at_most(size, count + zeros)
-  big.exponents_add(2, zeros - dropped, dropped)
-  prove size == digits * big.power(2, zeros - dropped) * big.power(2, dropped)
 }
 
 pub proof fn no_digits_leave_zero(total: Total) {

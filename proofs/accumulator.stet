@@ -93,8 +93,6 @@ proof fn folding_keeps_worth(before: [i128], after: [i128]) {
   claim worth(after) == worth(before)
 
   next_limb(before, last)
-  next_limb(before, last + 1)
-  next_limb(after, last)
 }
 
 proof fn worth_is_bounded(limbs: [i128]) {
@@ -119,7 +117,6 @@ pub proof fn length_follows_value(accumulator: Accumulator) {
     limbs = accumulator.limbs
     worth_is_bounded(limbs[..count - 2])
     next_limb(limbs, count - 2)
-    next_limb(limbs, count - 1)
     top = limbs[count - 1] * radix + limbs[count - 2]
     prove value == worth(limbs[..count - 2]) + top * power(2, 64 * (count - 2))
   }

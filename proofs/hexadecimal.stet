@@ -97,9 +97,6 @@ proof fn trailing_zeros_scale(digits: [u8], padded: [u8]) {
 
   claim number_of(padded) == number_of(digits) * power(16, padded.size - digits.size)
   claim are_digits(padded) == are_digits(digits)
-
-  digits_split(padded, digits.size)
-  zeros_are_zero(padded[digits.size..])
 }
 
 spec fn are_worth_the_same(left: meaning.Fraction?, right: meaning.Fraction?) -> Bool {

@@ -12,17 +12,9 @@ proof fn the_text_is_whole_if_the_total_is(total: Total, text: [u8]) {
   claim is_whole_totals_text(text) == (total.is_whole() or not total.is_finite())
 
   if total.is_finite() and meaning.units_of_text(text) is some(written) {
-    value = total.value()
-    prove written.denominator > 0
-    if total.is_whole() {
-      prove written.numerator == total.units() * written.denominator
-    }
-
+    (value, units) = (total.value(), written.numerator / written.denominator)
     if written.numerator % written.denominator == 0 {
-      units = written.numerator / written.denominator
-      prove written.numerator == units * written.denominator
       prove value.numerator == units * value.denominator
-      prove units == total.units()
     }
   }
 }
