@@ -182,6 +182,7 @@ For quotients, roots and summaries:
 No call panics, for any input, except in these cases:
 - Memory runs out.
 - A dot product's lists differ in size, which is checked on every call.
+- A negative number is passed as a count, which its type doesn't allow.
 - The stack runs out in a variance or a deviation, or in writing or parsing a summary. Those recurse
   on halves of a large number, and the proofs assume that there's stack for that. If your function
   calls one and says `claim never panics`, add `except ["deep recursion"]`.
@@ -191,7 +192,8 @@ its parts have the laws. The proofs rely on the claims of Stet's `big` package a
 
 ## What's only tested
 - That a program which says `must not panic` can use every call. test/importer.sh proves one such
-  program. Yours has to show that a dot product's lists have the same size.
+  program. Yours has to show that a dot product's lists have the same size, and that a count isn't
+  negative.
 - That JSON and bytes carry a total or a summary, and refuse a record that's cut short. The proofs
   stop at the text that they write and read.
 - That quotients, roots and figures default to the nearest float, and what the failures' messages say.
