@@ -86,6 +86,9 @@ test "only the final total can overflow" {
   expect total.round() == largest
 }
 
+expect "{Overflow { substitute: infinity }}" == "the rounded total is too large for a float"
+expect "{Underflow {}}" == "the total has digits that are too small for any float"
+
 test "a product too small for a float still counts" {
   var total = Total.new()
   total.subtract_product(smallest, smallest)
@@ -252,6 +255,11 @@ test "JSON and bytes refuse text that isn't a total's" {
   raw = RawReport { total: text }
   expect json.try_decode<Report>(json.encode(raw))?.total == expected
   expect bytes.try_decode<Report>(bytes.encode(raw))?.total == expected
+}
+
+test "JSON that isn't a total's is refused with an example of one" {
+  message = "{json.decode<Report>(`{"total":"1.5"}`).total}" catch e { "{e}" }
+  expect message.contains("must be an exact total, such as -0x1f.8")
 }
 
 test "a total's text is the same in every version" {
@@ -683,6 +691,25 @@ test "keeping a total short barely changes it, whatever its size" (start: Fine, 
 test "a total that's too large for a float can be shortened" {
   huge = products([(1e300, 1e300)]).times([1e300]).shortened(128)
   expect huge.times([1e-300, 1e-300]).round() == 1.0000000000000002e300
+}
+
+test "a total that only just overflows can be shortened to the largest float" {
+  total = Total.of([largest, F64(1).ldexp(970)])
+  expect total.round() fails Overflow { .. }
+  expect total.leading_floats(0).is_empty()
+  expect total.shortened(54) == total
+  expect total.shortened(53) == Total.of([largest])
+  expect total.shortened(53).round() == largest
+}
+
+test "a total has no list of floats after about twenty factors, until it's shortened" {
+  var total = Total.of([1.0]).times(List.filled(21, 1.005))
+  expect total.to_floats().size == 20
+  total.multiply(1.005)
+  expect total.to_floats() fails Underflow {}
+  total.shorten(128)
+  expect "{total}" == "0x1.1db059e67765f61e4b3a02687db2554e"
+  expect total.to_floats() == [1.115972155348025, 8.490895995763276e-17, -2.6321258080589874e-33]
 }
 
 test "shortening keeps the leading digits, and moves toward zero" {

@@ -78,6 +78,29 @@ test "removing an infinity doesn't undo adding it" {
   expect summary.sum == Total.of([F64.nan()]) and summary.sum_of_squares == Total.of([F64.nan()])
 }
 
+test "one NaN spoils a summary for good" {
+  var summary = Summary.of([1.0, 2.0, 3.0, F64.nan()])
+  summary.remove(F64.nan())
+  expect "{summary}" == "3 nan nan"
+  expect summary.mean().is_nan()
+}
+
+test "removing a value that was never added can go unnoticed" {
+  var summary = Summary.of([1.0, 5.0, 9.0])
+  summary.remove(4.0)
+  expect "{summary}" == "2 0xb 0x5b"
+  expect summary.mean() == 5.5 and summary.sample_variance() == 30.5
+}
+
+test "changing a copy of its sum leaves a summary as it was" {
+  summary = summary_after([:add(1.0), :add(5.0), :add(9.0), :remove(4.0)])
+  var sum = copy summary.sum
+  sum.multiply(0.5)
+  sum.shorten(2)
+  expect "{sum}" == "0x4"
+  expect "{summary}" == "2 0xb 0x5b"
+}
+
 // 1 and 3, each 2^64 times.
 fn doubled_64_times() -> Summary {
   var summary = Summary.of([1.0, 3.0])
@@ -197,6 +220,11 @@ test "text, JSON and bytes refuse what isn't a summary's" {
   expect Summary.parse(text) is none
   expect json.try_decode<Report>(json.encode(raw)) is none
   expect bytes.try_decode<Report>(bytes.encode(raw)) is none
+}
+
+test "JSON that isn't a summary's is refused with an example of one" {
+  message = "{json.decode<Report>(`{"summary":"2 4 10"}`).summary}" catch e { "{e}" }
+  expect message.contains("must be a count and two exact totals, such as 2 0x4 0xa")
 }
 
 test "a summary's totals may have any number of spare zeros" {
