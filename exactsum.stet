@@ -10,6 +10,7 @@ part proofs/exactsum
 import big { Integer, Nat, power }
 import ./accumulator { Accumulator, piece_bits }
 import ./bins
+import ./failures
 import ./floats { Kind, binary_point, parts_of, smallest_float_position }
 import ./hexadecimal
 import ./meaning {
@@ -25,38 +26,12 @@ import ./tails { Tail }
 
 pub type Fraction = meaning.Fraction  // This is only for claims.
 
-pub type Overflow = rounding.Overflow
+pub type Overflow = failures.Overflow
+pub type Underflow = failures.Underflow
+pub type Undefined = failures.Undefined
 pub type Summary = summary.Summary
 
 pub type DigitCount = Int where it >= 0
-
-// The total has digits below 2^-1074, which no float can carry. Only products and factors can
-// leave those.
-pub data Underflow {}
-
-Underflow is Shown {
-  fn text(self) -> Text { "the total has digits that are too small for any float" }
-}
-
-// The result that was asked for has no value.
-pub type Undefined =
-  | division_by_zero
-  | negative_root
-  | count_below_one
-  | count_below_two
-  | negative_variance
-
-Undefined is Shown {
-  fn text(self) -> Text {
-    match self {
-      :division_by_zero => "the quotient is undefined, since the divisor is zero"
-      :negative_root => "the square root is undefined, since the total is below zero"
-      :count_below_one => "the figure is undefined, since the count is below 1"
-      :count_below_two => "a sample's figure is undefined, since the count is below 2"
-      :negative_variance => "the figure is undefined, since the exact variance is negative"
-    }
-  }
-}
 
 // Floats span 2,098 places, and each one in a list starts at least 53 below the one before.
 pub const max_floats = 40

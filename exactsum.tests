@@ -86,9 +86,6 @@ test "only the final total can overflow" {
   expect total.round() == largest
 }
 
-expect "{Overflow { substitute: infinity }}" == "the rounded total is too large for a float"
-expect "{Underflow {}}" == "the total has digits that are too small for any float"
-
 test "a product too small for a float still counts" {
   var total = Total.new()
   total.subtract_product(smallest, smallest)
@@ -395,8 +392,6 @@ test "infinities and NaNs divide as floats do, except by zero or to a negative z
   }
 }
 
-expect "{Undefined.division_by_zero}" == "the quotient is undefined, since the divisor is zero"
-
 test "a root is what the model says" (steps: List<Step>, direction: Round) {
   (total, units) = (total_after(steps), model_after(steps))
   if units.negative {
@@ -438,8 +433,6 @@ test "zero, infinity and NaN are their own roots, and nothing below zero has one
   expect products([(-smallest, smallest)]).sqrt(direction) fails Undefined.negative_root
   expect one_by_one([-infinity]).sqrt(direction) fails Undefined.negative_root
 }
-
-expect "{Undefined.negative_root}" == "the square root is undefined, since the total is below zero"
 
 // A total with digits below one unit, for generated tests. It's a total of floats and products,
 // plus digits / 2^places units.

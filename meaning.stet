@@ -2,7 +2,7 @@
 // shares only the names of the kinds and failures with the code that it judges.
 
 import big { power }
-import ./exactsum { Undefined }
+import ./failures { Undefined }
 import ./floats { Kind }
 
 // What a float with no sign is worth, in steps of 2^-1074. Exponents have no limit here, so the

@@ -6,8 +6,9 @@
 part proofs/ratios
 
 import big { Integer, Nat, power }
+import ./failures { Overflow }
 import ./meaning { Real, ratio, reaches, root, units_of_bits }
-import ./rounding { Overflow }
+import ./rounding
 
 // A float has 53 digits, and one more says whether the rest is under half of its last place.
 const min_digits = 54

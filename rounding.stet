@@ -3,16 +3,9 @@
 part proofs/rounding
 
 import big { Integer, Nat, power }
+import ./failures { Overflow }
 import ./floats { fraction_bits, smallest_float_position }
 import ./meaning { overflows, reaches, rounds_to, steps_of_bits, units_of_bits }
-
-// The rounded total is too large for a float. `substitute` is what IEEE 754 gives in its place: an
-// infinity, or the largest float if the rounding was toward zero, with the total's sign.
-pub data Overflow { substitute: F64 }
-
-Overflow is Shown {
-  fn text(self) -> Text { "the rounded total is too large for a float" }
-}
 
 // The bits of the largest finite float.
 const largest_bits: u64 = 0x7fef_ffff_ffff_ffff

@@ -3,7 +3,8 @@
 part proofs/summary
 
 import big { Integer, Nat }
-import ./exactsum { Overflow, Total, Undefined }
+import ./exactsum { Total }
+import ./failures { Overflow, Undefined }
 import ./floats { binary_point }
 import ./meaning {
   Series, count_of_text, is_whole_totals_text, ratio, series_of, series_of_one, three_fields,

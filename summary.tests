@@ -401,16 +401,6 @@ test "a count too large for an Int is still exact in the figures" {
   expect summary.sample_variance(:ceiling) == 1.0000000000000002
 }
 
-test "an undefined figure says why" {
-  (reason, words) = each(
-    (Undefined.count_below_one, "the count is below 1"),
-    (Undefined.count_below_two, "the count is below 2"),
-    (Undefined.negative_variance, "the exact variance is negative"),
-  )
-
-  expect "{reason}".ends_with("undefined, since {words}")
-}
-
 test "by default a figure rounds to the nearest float, and a tie to the even one" {
   // Each figure here is 2^53 + 1 or 2^53 + 3, which are halfway between floats.
   (odd, nearest) = each((1, 9007199254740992.0), (3, 9007199254740996.0))

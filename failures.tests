@@ -1,0 +1,14 @@
+expect "{Overflow { substitute: F64.infinity() }}" == "the rounded total is too large for a float"
+expect "{Underflow {}}" == "the total has digits that are too small for any float"
+expect "{Undefined.division_by_zero}" == "the quotient is undefined, since the divisor is zero"
+expect "{Undefined.negative_root}" == "the square root is undefined, since the total is below zero"
+
+test "an undefined figure says why" {
+  (reason, words) = each(
+    (Undefined.count_below_one, "the count is below 1"),
+    (Undefined.count_below_two, "the count is below 2"),
+    (Undefined.negative_variance, "the exact variance is negative"),
+  )
+
+  expect "{reason}".ends_with("undefined, since {words}")
+}
