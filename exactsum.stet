@@ -76,19 +76,23 @@ pub fn dot(left: [F64], right: [F64], direction: Round = :half_even) -> F64 fail
 // digit, and grows if it needs to.
 //
 // Infinities and NaNs act as they do in float addition. Once a total has taken one it's never
-// finite again, and `finite_part` and `tail` no longer count.
-pub type Total { finite_part: Accumulator, tail: Tail, kind: Kind }
+// finite again.
+pub type Total {
+  whole_units: Accumulator,  // The value in units of 2^-2148, rounded down.
+  tail: Tail,                // The rest of the value, which is less than one unit.
+  kind: Kind,                // Unless this is `:finite`, the other two fields don't count.
+}
 
 // The exact value of a finite total, in units of 2^-2148.
 pub spec fn Total.value(self) -> Fraction { exactly(@units()).plus(@tail.value()) }
 
 // That value rounded down, which only changes it if it has digits below one unit.
-pub spec fn Total.units(self) -> Int { @finite_part.value() }
+pub spec fn Total.units(self) -> Int { @whole_units.value() }
 
 // A whole number of units that rounds to the same floats as the exact value, as proved_tails.stet
 // shows. Its last bit is set if any digits were dropped.
 internal spec fn Total.rounding_units(self) -> Int {
-  if @is_whole() or @units() % 2 != 0 { @units() } else { @units() + 1 }
+  if @has_tail() and @units() % 2 == 0 { @units() + 1 } else { @units() }
 }
 
 // Whether a total is finite, and if it isn't, which infinity or NaN it is.
@@ -97,9 +101,9 @@ internal spec fn Total.which_kind(self) -> Kind { @kind }
 // Returns a total of zero.
 pub fn Total.new() -> Total {
   claim never panics
-  claim result.is_finite() and result.is_whole() and result.units() == 0
+  claim result.is_finite() and not result.has_tail() and result.units() == 0
 
-  Total { finite_part: Accumulator.new(), tail: Tail.zero(), kind: :finite }
+  Total { whole_units: Accumulator.new(), tail: Tail.zero(), kind: :finite }
 }
 
 // Returns a total of numerator / 2^places units.
@@ -108,12 +112,12 @@ fn Total.from_fraction(take numerator: Integer, places: Size) -> Total {
   claim result.value().is_same_as(meaning.over_power_of_two(numerator.value(), places))
 
   (units, tail) = tails.split(numerator, places)
-  Total { finite_part: Accumulator.from_integer(units), tail, kind: :finite }
+  Total { whole_units: Accumulator.from_integer(units), tail, kind: :finite }
 }
 
 pub fn Total.of(terms: [F64]) -> Total {
   claim never panics
-  claim result.kind == kind_of_terms(terms) and result.is_whole()
+  claim result.kind == kind_of_terms(terms) and not result.has_tail()
   claim result.is_finite() == terms.all(x => x.is_finite())
   claim if result.is_finite() { result.units() == units_of_sum(terms) }
 
@@ -131,7 +135,7 @@ pub fn Total.add(edit self, x: F64) {
 
   if parts_of(x) is some(parts) {
     proof big.exponents_add(2, parts.scale, smallest_float_position)
-    @finite_part.add(parts.significand, parts.scale + smallest_float_position)
+    @whole_units.add(parts.significand, parts.scale + smallest_float_position)
   } else {
     @kind = @kind.plus(Kind.of(x))
   }
@@ -162,8 +166,8 @@ pub fn Total.add_product(edit self, a: F64, b: F64) {
     position = left.scale + right.scale
     proof lists.product_of_parts(left, right)
     proof accumulator.next_piece(position)
-    @finite_part.add(Int(product & ((1 << piece_bits) - 1)), position)
-    @finite_part.add(Int(product >> piece_bits), position + piece_bits)
+    @whole_units.add(Int(product & ((1 << piece_bits) - 1)), position)
+    @whole_units.add(Int(product >> piece_bits), position + piece_bits)
   } else {
     @kind = @kind.plus(Kind.of(a * b))
   }
@@ -189,7 +193,7 @@ pub fn Total.add_all(edit self, terms: [F64]) {
   claim @tail == old @tail
   claim if @is_finite() { @units() == (old self).units() + units_of_sum(terms) }
 
-  done = if terms.size < min_vector_size { 0 } else { narrow.add_leading(edit @finite_part, terms) }
+  done = if terms.size < min_vector_size { 0 } else { narrow.add_leading(edit @whole_units, terms) }
   proof lists.next_terms(terms, done, terms.size)
   if terms.size - done < min_binned_size {
     for at in done..terms.size {
@@ -199,7 +203,7 @@ pub fn Total.add_all(edit self, terms: [F64]) {
       @add(terms[at])
     }
   } else {
-    @kind = @kind.plus(bins.add_all(edit @finite_part, terms[done..]))
+    @kind = @kind.plus(bins.add_all(edit @whole_units, terms[done..]))
   }
 }
 
@@ -218,7 +222,7 @@ pub fn Total.add_dot(edit self, left: [F64], right: [F64]) {
   done = if left.size < min_vector_size {
     0
   } else {
-    narrow.add_leading_products(edit @finite_part, left, right)
+    narrow.add_leading_products(edit @whole_units, left, right)
   }
 
   proof lists.next_pairs(left, right, done, left.size)
@@ -230,7 +234,7 @@ pub fn Total.add_dot(edit self, left: [F64], right: [F64]) {
       @add_product(left[at], right[at])
     }
   } else {
-    @kind = @kind.plus(bins.add_dot(edit @finite_part, left[done..], right[done..]))
+    @kind = @kind.plus(bins.add_dot(edit @whole_units, left[done..], right[done..]))
   }
 }
 
@@ -240,7 +244,7 @@ pub fn Total.merge(edit self, other: Total) {
   claim @is_finite() == ((old self).is_finite() and other.is_finite())
   claim @kind == (old @kind).plus(other.kind)
   claim @value().is_same_as((old self).value().plus(other.value()))
-  claim if other.is_whole() {
+  claim if not other.has_tail() {
     @units() == (old self).units() + other.units() and @tail == old @tail
   }
 
@@ -254,7 +258,7 @@ pub fn Total.subtract_total(edit self, other: Total) {
   claim @is_finite() == ((old self).is_finite() and other.is_finite())
   claim @kind == (old @kind).plus(other.kind.negated())
   claim @value().is_same_as((old self).value().plus(other.value().negated()))
-  claim if other.is_whole() {
+  claim if not other.has_tail() {
     @units() == (old self).units() - other.units() and @tail == old @tail
   }
 
@@ -267,19 +271,19 @@ inline fn Total.merge_value(edit self, other: Total, negate: Bool) {
   claim @value().is_same_as(
     (old self).value().plus(if negate { other.value().negated() } else { other.value() })
   )
-  claim if other.is_whole() {
+  claim if not other.has_tail() {
     @units() == (old self).units() + (if negate { -other.units() } else { other.units() })
       and @tail == old @tail
   }
 
-  if other.is_whole() {
-    @finite_part.merge(other.finite_part, negate)
-  } else {
+  if other.has_tail() {
     (own, others) = @common_numerators(other)
     numerator = if negate { own.sub(others) } else { own.add(others) }
     places = @tail.places() + other.tail.places()
     proof big.exponents_add(2, @tail.places(), other.tail.places())
     self = Total { ..Total.from_fraction(numerator, places), kind: @kind }
+  } else {
+    @whole_units.merge(other.whole_units, negate)
   }
 }
 
@@ -329,15 +333,15 @@ pub fn Total.shorten(edit self, count: DigitCount) {
 // large to round.
 pub fn Total.is_finite(self) -> Bool { @kind == :finite }
 
-// Whether it has no digits below one unit.
-internal fn Total.is_whole(self) -> Bool { @tail.is_zero() }
+// Whether it has any digits below one unit.
+internal fn Total.has_tail(self) -> Bool { not @tail.is_zero() }
 
 // Returns a finite total's exact value in units, as a numerator over 2^tail.places().
 internal fn Total.numerator(self) -> Integer {
   claim result.value() == @value().numerator
-  claim if @is_whole() { result.value() == @units() }
+  claim if not @has_tail() { result.value() == @units() }
 
-  @tail.joined_to(@finite_part.to_integer())
+  @tail.joined_to(@whole_units.to_integer())
 }
 
 // Returns both totals' numerators, over the product of their denominators.
@@ -345,7 +349,7 @@ fn Total.common_numerators(self, other: Total) -> (Integer, Integer) {
   claim result.0.value() == @value().numerator * other.value().denominator
   claim result.1.value() == other.value().numerator * @value().denominator
 
-  if @is_whole() and other.is_whole() { return (@numerator(), other.numerator()) }
+  if not @has_tail() and not other.has_tail() { return (@numerator(), other.numerator()) }
   (@numerator().shl(other.tail.places()), other.numerator().shl(@tail.places()))
 }
 
@@ -353,8 +357,8 @@ fn Total.common_numerators(self, other: Total) -> (Integer, Integer) {
 fn Total.stand_in(self) -> Integer {
   claim result.value() == @rounding_units()
 
-  units = @finite_part.to_integer()
-  if @is_whole() or units.magnitude.is_odd() { units } else { units.add_int(1) }
+  units = @whole_units.to_integer()
+  if @has_tail() and not units.magnitude.is_odd() { units.add_int(1) } else { units }
 }
 
 // Returns the total as a float, rounded once. By default that's the nearest float. `:floor` and
@@ -389,23 +393,20 @@ pub fn Total.divided_by(self, divisor: Total, direction: Round = :half_even) -> 
   claim if fails Overflow { substitute } { answer.overflows_to(direction, substitute) }
   claim if fails Undefined(reason) { answer.is_undefined_by(reason) }
 
-  (dividend, denominator) = @common_numerators(divisor)
-  if divisor.is_finite() and denominator.is_zero() { fail Undefined.division_by_zero }
+  // The totals' common denominator cancels, which leaves one numerator over the other.
+  (top, bottom) = @common_numerators(divisor)
+  if divisor.is_finite() and bottom.is_zero() { fail Undefined.division_by_zero }
 
   match (@kind, divisor.kind) {
     (:finite, :finite) => {
-      // The totals' units cancel, so the shift puts the quotient back in units.
-      shifted = dividend.shl(binary_point)
-      numerator = if denominator.negative { shifted.neg() } else { shifted }
-      ratios.round_quotient(numerator, denominator.magnitude, direction)
+      // Their units cancel too, so the shift puts the quotient back in units.
+      shifted = top.shl(binary_point)
+      signed = if bottom.negative { shifted.neg() } else { shifted }
+      ratios.round_quotient(signed, bottom.magnitude, direction)
     }
     (:finite, :infinity | :negative_infinity) => 0.0
-    (:infinity, :finite) => if denominator.negative { -F64.infinity() } else { F64.infinity() }
-    (:negative_infinity, :finite) => if denominator.negative {
-      F64.infinity()
-    } else {
-      -F64.infinity()
-    }
+    (:infinity, :finite) => if bottom.negative { -F64.infinity() } else { F64.infinity() }
+    (:negative_infinity, :finite) => if bottom.negative { F64.infinity() } else { -F64.infinity() }
     else => F64.nan()
   }
 }
@@ -445,7 +446,7 @@ pub fn Total.to_floats(self) -> List<F64> fails Overflow | Underflow {
   claim (fails Underflow {})
     == (@is_finite() and not is_too_large and underflows(@rounding_units()))
   claim if succeeds and @is_finite() {
-    @is_whole() and units_of_sum(result) == @units() and are_leading_floats(result, @units())
+    not @has_tail() and units_of_sum(result) == @units() and are_leading_floats(result, @units())
   }
 
   claim if succeeds { result.size <= max_floats }
@@ -484,17 +485,17 @@ pub fn Total.leading_floats(self, count: Size) -> List<F64> fails Overflow {
 }
 
 fn Total.remove_floats(edit self, count: Size) -> List<F64> fails Overflow {
-  spec whole = (old self).rounding_units()
+  spec start = (old self).rounding_units()
   spec was_finite = (old self).is_finite()
   claim never panics
-  claim fails == (count > 0 and was_finite and overflows(whole, :half_even))
+  claim fails == (count > 0 and was_finite and overflows(start, :half_even))
   claim if fails Overflow { substitute } {
-    identical(substitute, substitute_for(whole, :half_even))
+    identical(substitute, substitute_for(start, :half_even))
   }
 
   claim if succeeds { result.size <= min(count, max_floats) }
   claim if succeeds and was_finite {
-    units_of_sum(result) + @rounding_units() == whole and are_leading_floats(result, whole)
+    units_of_sum(result) + @rounding_units() == start and are_leading_floats(result, start)
   }
 
   claim if succeeds and was_finite and (result.size < count or result.size == max_floats) {
@@ -508,12 +509,12 @@ fn Total.remove_floats(edit self, count: Size) -> List<F64> fails Overflow {
   var floats = List<F64>()
   for taken in 0..count {
     invariant floats.size == taken <= max_floats and @kind == old @kind
-    invariant units_of_sum(floats) + @rounding_units() == whole
-      and are_leading_floats(floats, whole)
+    invariant units_of_sum(floats) + @rounding_units() == start
+      and are_leading_floats(floats, start)
 
     // What's left shrinks by 53 places with each float, which is why `max_floats` are enough.
     invariant if taken > 0 {
-      was_finite and not overflows(whole, :half_even) and fits_after(taken, @rounding_units())
+      was_finite and not overflows(start, :half_even) and fits_after(taken, @rounding_units())
     }
 
     proof if taken > 0 { the_rest_never_overflows(taken, @rounding_units()) }

@@ -57,7 +57,7 @@ fn model_after(steps: [Step]) -> Integer {
 
 test "a total holds and rounds what the model does" (steps: List<Step>, direction: Round) {
   total = total_after(steps)
-  expect total.finite_part.to_integer() == model_after(steps)
+  expect total.whole_units.to_integer() == model_after(steps)
   expect total.bits(direction) == rounded_bits(model_after(steps), direction)
 }
 
@@ -170,7 +170,7 @@ test "a total that's doubled far past any product is still exact" {
   var total = Total.new()
   total.add_product(start, largest)
   for _ in 0..500 { total.merge(total) }
-  expect total.finite_part.to_integer() == units_of_product(start, largest).shl(500)
+  expect total.whole_units.to_integer() == units_of_product(start, largest).shl(500)
   expect Total.parse("{total}") == total
 
   var small = one_by_one([smallest])
@@ -448,9 +448,9 @@ fn Fine.model(self) -> Integer {
 // Spells out numerator / 2^places units, where the places are a multiple of four.
 fn model_text(numerator: Integer, places: Size) -> Text {
   point = 2148 + places
-  whole = numerator.magnitude.shr(point).to_radix(16)
+  before_point = numerator.magnitude.shr(point).to_radix(16)
   fraction = numerator.magnitude.low_bits(point).to_radix(16).pad_start(point / 4, '0')
-  "{if numerator.negative { "-" } else { "" }}0x{whole}.{fraction.trim_end_chars("0")}".trim_suffix(
+  "{if numerator.negative { "-" } else { "" }}0x{before_point}.{fraction.trim_end_chars("0")}".trim_suffix(
     "."
   )
 }
@@ -748,7 +748,7 @@ test "a shortened total is what the model says" (
 
 test "a shortened total doesn't store the far digits that it dropped" {
   total = Total.of([each(1.0, -1.0)]).times(List.filled(100, 1.005))
-  expect not total.is_whole() and total.shortened(128).is_whole()
+  expect total.has_tail() and not total.shortened(128).has_tail()
 }
 
 test "any number of spare zeros is read, and none is written" {
@@ -768,10 +768,10 @@ test "spare zeros never change whether a total is read, or its value" (start: Fi
   padded = text + "0".repeat(zeros % 2000)
   expect Total.parse(padded) == start.total()
 
-  is_whole = start.model().magnitude.low_bits(fine_places).is_zero()
+  has_no_tail = start.model().magnitude.low_bits(fine_places).is_zero()
   for (first, second) in [(padded, "0x0"), ("0x0", padded), (padded, padded)] {
     summary = Summary.parse("1 {first} {second}")
-    expect (summary is not none) == is_whole
+    expect (summary is not none) == has_no_tail
     if summary is some(read) {
       expect read.sum == parsed(first) and read.sum_of_squares == parsed(second)
     }

@@ -13,7 +13,7 @@ import ./meaning { are_digits, number_of, over_power_of_two, units_of_numeral, u
 const unit_digits = binary_point / 4
 
 // Writes numerator / 2^places units.
-pub fn format(numerator: Integer, places: Size = 0) -> Text {
+pub fn format(numerator: Integer, places: Size) -> Text {
   require places % 4 == 0
 
   claim units_of_text(result) is some(written)
@@ -33,10 +33,10 @@ fn format_numeral(numerator: Nat, extra_digits: Size) -> Text {
   fraction_digits = unit_digits + extra_digits
   digits = all_digits(numerator, fraction_digits)
   point = digits.size - fraction_digits
-  whole = digits[..point]
+  before_point = digits[..point]
   fraction = digits[point..].trim_end_chars("0")
-  proof point_is_placed(digits, whole, fraction)
-  if fraction.is_empty() { whole } else { "{whole}.{fraction}" }
+  proof point_is_placed(digits, before_point, fraction)
+  if fraction.is_empty() { before_point } else { "{before_point}.{fraction}" }
 }
 
 // Returns all the digits after the point, and at least one before it.
@@ -76,11 +76,11 @@ fn parse_numeral(numeral: Str) -> (Nat, Size)? {
     units_of_numeral(numeral) is none
   }
 
-  (whole, after_point) = numeral.cut('.')
+  (before_point, after_point) = numeral.cut('.')
   fraction = after_point else "0"
   point = 4 * max(fraction.size, unit_digits)
   proof four_bits_to_a_digit(point / 4)
-  above = (try parse_digits(whole)).shl(point)
+  above = (try parse_digits(before_point)).shl(point)
   below = (try parse_digits(fraction)).shl(point - 4 * fraction.size)
   (above.add(below), point - binary_point)
 }

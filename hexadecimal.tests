@@ -1,10 +1,10 @@
 import ./model { units_of }
 
-expect format(units_of(0.0)) == "0x0"
-expect format(units_of(256.0)) == "0x100"
-expect format(units_of(-0.001953125)) == "-0x0.008"
-expect format(units_of(0.1)) == "0x0.1999999999999a"
-expect format(Integer.from_int(1)) == "0x0.{"0".repeat(536)}1"
+expect format(units_of(0.0), 0) == "0x0"
+expect format(units_of(256.0), 0) == "0x100"
+expect format(units_of(-0.001953125), 0) == "-0x0.008"
+expect format(units_of(0.1), 0) == "0x0.1999999999999a"
+expect format(Integer.from_int(1), 0) == "0x0.{"0".repeat(536)}1"
 
 expect parse("0x01F.80") == (units_of(31.5), 0)
 expect parse("0xA.{"0".repeat(537)}") == (units_of(10.0), 0)
@@ -12,7 +12,7 @@ expect parse("-0x0") == (units_of(0.0), 0)
 
 test "a number reads back" (digits: Int, place: u16, low: Int) {
   units = Integer.from_int(digits).shl(place % 5000).add_int(low)
-  expect parse(format(units)) == (units, 0)
+  expect parse(format(units, 0)) == (units, 0)
 }
 
 test "a number with digits below one unit reads back" (digits: Int, place: u16, extra: u8) {
@@ -52,9 +52,9 @@ test "a number is written in lower case, with no zeros to spare" (
   sign = if units.negative { "-" } else { "" }
   for places in [0, 4 * Int(extra)] {
     point = 2148 + places
-    whole = units.magnitude.shr(point).to_radix(16)
+    before_point = units.magnitude.shr(point).to_radix(16)
     fraction = units.magnitude.low_bits(point).to_radix(16).pad_start(point / 4, '0')
     expect format(units, places)
-      == "{sign}0x{whole}.{fraction.trim_end_chars("0")}".trim_suffix(".")
+      == "{sign}0x{before_point}.{fraction.trim_end_chars("0")}".trim_suffix(".")
   }
 }

@@ -363,13 +363,13 @@ pub spec fn units_of_text(text: [u8]) -> Fraction? {
 
 // The same for the part after "0x". A unit is 16^-537.
 pub spec fn units_of_numeral(numeral: [u8]) -> Fraction? {
-  (whole, after_point) = numeral.cut('.')
+  (before_point, after_point) = numeral.cut('.')
   fraction = after_point else ['0']
-  if whole.size == 0 or fraction.size == 0 { return none }
-  if not are_digits(whole) or not are_digits(fraction) { return none }
+  if before_point.size == 0 or fraction.size == 0 { return none }
+  if not are_digits(before_point) or not are_digits(fraction) { return none }
   size = max(fraction.size, 537)
   Fraction {
-    numerator: number_of(whole) * power(16, size)
+    numerator: number_of(before_point) * power(16, size)
       + number_of(fraction) * power(16, size - fraction.size),
     denominator: power(16, size - 537),
   }
@@ -392,7 +392,7 @@ pub spec fn count_of_text(text: [u8]) -> Int? {
 }
 
 // Whether a text is a total's, and its value has no digits below one unit.
-pub spec fn is_whole_totals_text(text: [u8]) -> Bool {
+pub spec fn is_text_without_tail(text: [u8]) -> Bool {
   if units_of_text(text) is some(written) { return written.numerator % written.denominator == 0 }
   text == "inf" or text == "-inf" or text == "nan"
 }

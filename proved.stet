@@ -38,7 +38,7 @@ spec fn Term.units(self) -> Int {
 }
 
 pub fn total_of(terms: [Term]) -> Total {
-  claim result.which_kind() == kind_of_sum(terms.map(term => term.kind())) and result.is_whole()
+  claim result.which_kind() == kind_of_sum(terms.map(term => term.kind())) and not result.has_tail()
   claim result.is_finite() == terms.all(term => term.is_finite())
   claim if terms.all(term => term.is_finite()) {
     result.is_finite() and result.units() == terms.sum(term => term.units())

@@ -106,7 +106,7 @@ pub fn the_exact_value_is_rounded(total: Total, direction: Round) -> ProofOnly<B
 
 pub proof fn a_tail_always_underflows(total: Total) {
   claim meaning.underflows(total.rounding_units())
-    == (not total.is_whole() or meaning.underflows(total.units()))
+    == (total.has_tail() or meaning.underflows(total.units()))
 
   size = max(total.rounding_units(), -total.rounding_units())
   exactsum.steps_are_multiples_of_four(size / big.power(2, 1074))

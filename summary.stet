@@ -7,18 +7,18 @@ import ./exactsum { Total }
 import ./failures { Overflow, Undefined }
 import ./floats { binary_point }
 import ./meaning {
-  Series, count_of_text, is_whole_totals_text, ratio, series_of, series_of_one, three_fields,
+  Series, count_of_text, is_text_without_tail, ratio, series_of, series_of_one, three_fields,
 }
 import ./ratios
 
 // The count has no limit, and is negative if more values were removed than added.
-// `count.to_int()` gives it as an Int, or none if it doesn't fit. Summaries aren't multiplied, so
-// their totals have no digits below one unit.
+// `count.to_int()` gives it as an Int, or none if it doesn't fit. Its totals have no digits below
+// one unit, since a summary can't be multiplied and `parse` refuses them.
 pub type Summary {
   pub readonly count: Integer,
   pub readonly sum: Total,
   pub readonly sum_of_squares: Total,
-} where sum.is_whole() and sum_of_squares.is_whole()
+} where not sum.has_tail() and not sum_of_squares.has_tail()
 
 // Summaries are equal when all three parts are.
 Summary is Equal
@@ -214,8 +214,8 @@ pub Summary is Shown, FromText {
 
     (count, sum, sum_of_squares) = (@count.decimal(), @sum.text(), @sum_of_squares.text())
     proof count_reads_back(@count.value())
-    proof the_text_is_whole_if_the_total_is(@sum, sum)
-    proof the_text_is_whole_if_the_total_is(@sum_of_squares, sum_of_squares)
+    proof the_text_shows_any_tail(@sum, sum)
+    proof the_text_shows_any_tail(@sum_of_squares, sum_of_squares)
     proof totals_text_has_no_space(sum)
     proof fields_come_apart(count, sum, sum_of_squares)
     "{count} {sum} {sum_of_squares}"
@@ -227,8 +227,8 @@ pub Summary is Shown, FromText {
 spec fn Summary.is_written_as(self, text: [u8]) -> Bool {
   (count, sum, sum_of_squares) = three_fields(text) else return false
   count_of_text(count) == @count.value()
-    and is_whole_totals_text(sum)
-    and is_whole_totals_text(sum_of_squares)
+    and is_text_without_tail(sum)
+    and is_text_without_tail(sum_of_squares)
     and @sum.is_written_as(sum)
     and @sum_of_squares.is_written_as(sum_of_squares)
 }
@@ -241,8 +241,8 @@ pub fn Summary.parse(text: Str) -> Summary? {
   claim (result is not none)
     == (three_fields(text) is some((first, second, third))
       and count_of_text(first) is not none
-      and is_whole_totals_text(second)
-      and is_whole_totals_text(third))
+      and is_text_without_tail(second)
+      and is_text_without_tail(third))
   claim if result is some(summary) { summary.is_written_as(text) }
 
   (count, totals) = text.cut(' ')
@@ -255,12 +255,12 @@ pub fn Summary.parse(text: Str) -> Summary? {
 }
 
 fn parse_total(text: Str) -> Total? {
-  claim (result is not none) == is_whole_totals_text(text)
-  claim if result is some(total) { total.is_whole() and total.is_written_as(text) }
+  claim (result is not none) == is_text_without_tail(text)
+  claim if result is some(total) { not total.has_tail() and total.is_written_as(text) }
 
   total = try Total.parse(text)
-  proof the_text_is_whole_if_the_total_is(total, text)
-  if total.is_whole() { total } else { none }
+  proof the_text_shows_any_tail(total, text)
+  if total.has_tail() { none } else { total }
 }
 
 // `Integer.parse_decimal` would take a plus sign, and by default it limits the number of digits.

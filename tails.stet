@@ -1,4 +1,5 @@
-// The digits of a total that are below one unit, which only multiplying can leave.
+// The digits of a total that are below one unit. They come from multiplying or from reading a text,
+// and merging passes them on.
 //
 // A total is a whole number of units, rounded down, plus its tail. So adding a term never touches
 // the tail, and a total that has none costs no more for it.

@@ -33,10 +33,10 @@ proof fn the_rest_shrinks(taken: Int, units: Int, nearest: F64) {
 }
 
 // Floats are whole numbers of steps, so taking them away leaves the digits below a step alone.
-proof fn only_underflow_is_left(whole: Int, floats: [F64]) {
-  require is_negligible(whole - units_of_sum(floats))
+proof fn only_underflow_is_left(start: Int, floats: [F64]) {
+  require is_negligible(start - units_of_sum(floats))
 
-  claim underflows(whole) == (whole != units_of_sum(floats))
+  claim underflows(start) == (start != units_of_sum(floats))
 
   step = power(2, 1074)
   sum_scaled(floats, step, x => steps_of(x), x => meaning.units_of(x))
@@ -57,7 +57,7 @@ internal proof fn equal_values_have_equal_parts(left: Total, right: Total) {
   require left.value().is_same_as(right.value())
 
   claim left.units() == right.units() and left.value() == right.value()
-  claim left.is_whole() == right.is_whole() and left.tail.places() == right.tail.places()
+  claim left.has_tail() == right.has_tail() and left.tail.places() == right.tail.places()
 
   tails.a_number_has_one_form(left.units(), left.tail, right.units(), right.tail)
 }

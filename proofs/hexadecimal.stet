@@ -45,37 +45,39 @@ proof fn leading_zeros_add_nothing(digits: [u8], count: Int) {
   claim are_digits(digits) == are_digits(digits[count..])
 }
 
-proof fn point_is_placed(digits: [u8], whole: [u8], fraction: [u8]) {
-  spec extra_digits = digits.size - whole.size - unit_digits
+proof fn point_is_placed(digits: [u8], before_point: [u8], fraction: [u8]) {
+  spec extra_digits = digits.size - before_point.size - unit_digits
 
-  require are_digits(digits), whole.size > 0, extra_digits >= 0
-  require whole.size + fraction.size <= digits.size, whole == digits[..whole.size]
-  require fraction == digits[whole.size..whole.size + fraction.size], fraction.last() != '0'
-  require every i in whole.size + fraction.size..digits.size { digits[i] == '0' }
+  require are_digits(digits), before_point.size > 0, extra_digits >= 0
+  require before_point.size + fraction.size <= digits.size,
+    before_point == digits[..before_point.size]
+  require fraction == digits[before_point.size..before_point.size + fraction.size],
+    fraction.last() != '0'
+  require every i in before_point.size + fraction.size..digits.size { digits[i] == '0' }
 
   spec exact = over_power_of_two(number_of(digits), 4 * extra_digits)
   claim if fraction.size == 0 {
-    units_of_numeral(whole) is some(written) and written.is_same_as(exact)
+    units_of_numeral(before_point) is some(written) and written.is_same_as(exact)
   }
 
   claim if fraction.size > 0 {
-    units_of_numeral(whole + ['.'] + fraction) is some(written) and written.is_same_as(exact)
+    units_of_numeral(before_point + ['.'] + fraction) is some(written) and written.is_same_as(exact)
   }
 
-  digits_split(digits, whole.size)
-  digits_split(digits[whole.size..], fraction.size)
-  zeros_are_zero(digits[whole.size..][fraction.size..])
-  prove whole.find('.') is none
+  digits_split(digits, before_point.size)
+  digits_split(digits[before_point.size..], fraction.size)
+  zeros_are_zero(digits[before_point.size..][fraction.size..])
+  prove before_point.find('.') is none
   if fraction.size > 0 {
     size = max(fraction.size, unit_digits)
-    zeros = digits.size - whole.size - size
+    zeros = digits.size - before_point.size - size
     written = meaning.Fraction {
-      numerator: number_of(whole) * power(16, size)
+      numerator: number_of(before_point) * power(16, size)
         + number_of(fraction) * power(16, size - fraction.size),
       denominator: power(16, size - unit_digits),
     }
 
-    prove units_of_numeral(whole + ['.'] + fraction) == written
+    prove units_of_numeral(before_point + ['.'] + fraction) == written
     four_bits_to_a_digit(extra_digits)
     big.exponents_add(16, size, zeros)
     big.exponents_add(16, size - fraction.size, zeros)

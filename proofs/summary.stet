@@ -6,10 +6,10 @@ proof fn count_reads_back(count: Int) {
   claim count_of_text(signed_decimal(count)) == count and not signed_decimal(count).has(' ')
 }
 
-proof fn the_text_is_whole_if_the_total_is(total: Total, text: [u8]) {
+proof fn the_text_shows_any_tail(total: Total, text: [u8]) {
   require total.is_written_as(text)
 
-  claim is_whole_totals_text(text) == (total.is_whole() or not total.is_finite())
+  claim is_text_without_tail(text) == (not total.has_tail() or not total.is_finite())
 
   if total.is_finite() and meaning.units_of_text(text) is some(written) {
     (value, units) = (total.value(), written.numerator / written.denominator)
@@ -20,7 +20,7 @@ proof fn the_text_is_whole_if_the_total_is(total: Total, text: [u8]) {
 }
 
 proof fn totals_text_has_no_space(text: [u8]) {
-  require is_whole_totals_text(text)
+  require is_text_without_tail(text)
 
   claim not text.has(' ')
 }
