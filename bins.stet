@@ -5,13 +5,22 @@ part proofs/bins
 
 import big { power }
 import ./accumulator { Accumulator }
-import ./floats { Kind, fraction_bits, max_scale, parts_of, smallest_float_position }
+import ./floats {
+  Kind, exponent_bits, exponent_of, fraction_bits, fraction_of, max_scale, not_finite_exponent,
+  parts_of, smallest_float_position,
+}
 import ./meaning { kind_of_dot, kind_of_terms, units_of_dot, units_of_sum }
 import ./proofs/lists
 
-// A float's top 12 bits, which are its sign and exponent, choose its bin.
-const bin_count = 1 << 12
+// A float's sign and exponent choose its bin. The positive bins come first, and then the negative
+// ones, each in order of exponent.
+const bins_per_sign = 1 << exponent_bits
+const bin_count = 2 * bins_per_sign
 type Bin = Int where 0 <= it < bin_count
+
+// Infinities and NaNs land in these two.
+const positive_not_finite_bin = not_finite_exponent
+const negative_not_finite_bin = bins_per_sign + not_finite_exponent
 
 // A bin is emptied when it gets here, so it always has room for another significand.
 const full_bin: u64 = 1 << 63
@@ -38,8 +47,8 @@ pub fn add_all(edit accumulator: Accumulator, terms: [F64]) -> Kind {
     spec earlier = bins
     bits = term.bits()
     bin = Int(bits >> fraction_bits)
-    leading_one = u64(bin & 0x7ff != 0) << fraction_bits
-    sum = bins[bin] + (bits & ((1 << fraction_bits) - 1) | leading_one)
+    leading_one = u64(exponent_of(bits) != 0) << fraction_bits
+    sum = bins[bin] + (fraction_of(bits) | leading_one)
     bins[bin] = sum
     if sum >= full_bin {
       is_finite &= add_bin(edit accumulator, bin, sum)
@@ -74,14 +83,15 @@ pub fn add_all(edit accumulator: Accumulator, terms: [F64]) -> Kind {
 
 // Returns false, and adds nothing, if this is a bin of infinities and NaNs.
 fn add_bin(edit accumulator: Accumulator, bin: Bin, sum: u64) -> Bool {
-  claim result == (bin != 0x7ff and bin != 0xfff)
+  claim result == (bin != positive_not_finite_bin and bin != negative_not_finite_bin)
   claim if result {
     accumulator.value() == (old accumulator).value() + sum * weight(bin)
   }
 
-  scale = max(bin & 0x7ff, 1) - 1
-  if scale > max_scale { return false }
-  signed = if bin < 0x800 { i128(sum) } else { -i128(sum) }
+  (is_negative, exponent) = (bin >= bins_per_sign, bin % bins_per_sign)
+  if exponent == not_finite_exponent { return false }
+  scale = max(exponent, 1) - 1
+  signed = if is_negative { -i128(sum) } else { i128(sum) }
   accumulator.add_wide(signed, scale + smallest_float_position)
   true
 }

@@ -11,7 +11,10 @@ part proofs/narrow
 
 import big { power }
 import ./accumulator { Accumulator, piece_bits }
-import ./floats { fraction_bits, max_scale, smallest_float_position }
+import ./floats {
+  exponent_bias, exponent_mask, exponent_of, fraction_bits, fraction_of, max_scale, sign_position,
+  smallest_float_position,
+}
 import ./meaning {
   kind_of, kind_of_dot, kind_of_product, kind_of_terms, steps_of, units_of_dot, units_of_sum,
 }
@@ -31,7 +34,6 @@ type Base = Int where 0 <= it <= max_scale - reach
 type ProductBase = Int where 0 <= it <= 2 * max_scale - reach
 
 const piece_mask: u64 = (1 << piece_bits) - 1
-const exponent_mask: u64 = 0x7ff << fraction_bits
 
 // A term or a block's sum, which is high * 2^106 + middle * 2^53 + low steps of the base. Only
 // products need `high`. If the top bit of `miss` is set, the pieces mean nothing.
@@ -104,7 +106,7 @@ pub fn add_leading_products(edit accumulator: Accumulator, left: [F64], right: [
 // A base is only a guess, and a bad one just has its block refused.
 simd fn base_for(terms: [F64]) -> Base {
   var largest: u32 = 0
-  for term in terms { largest = max(largest, exponent_of(term)) }
+  for term in terms { largest = max(largest, u32(exponent_of(term.bits()))) }
   (Int(largest) - 1 + headroom - reach).clamp(0, max_scale - reach)
 }
 
@@ -112,14 +114,14 @@ simd fn base_for_products(left: [F64], right: [F64]) -> ProductBase {
   require left.size == right.size
 
   var largest: u32 = 0
-  for at in 0..left.size { largest = max(largest, exponent_of(left[at] * right[at])) }
+  for at in 0..left.size {
+    largest = max(largest, u32(exponent_of((left[at] * right[at]).bits())))
+  }
 
   // Two scales add up to their product's exponent field plus this, or to one less.
-  offset = 1021
+  offset = exponent_bias - 2
   (Int(largest) + offset + headroom - reach).clamp(0, 2 * max_scale - reach)
 }
-
-inline fn exponent_of(x: F64) -> u32 { u32((x.bits() >> fraction_bits) & 0x7ff) }
 
 // Returns false, and adds nothing, if any term is out of reach or isn't finite.
 simd fn add_block(edit accumulator: Accumulator, terms: [F64], base: Base) -> Bool {
@@ -192,7 +194,7 @@ inline fn pieces_of(term: F64, base: Base) -> Pieces {
   }
 
   bits = term.bits()
-  lift = ((bits & exponent_mask) >> fraction_bits) -% subnormal_mask(bits) -% u64(base + 1)
+  lift = exponent_of(bits) -% subnormal_mask(bits) -% u64(base + 1)
   prove Int.wrap(lift) == scale_of(bits) - base  // A term below the base wraps to a negative lift.
   pieces = lifted(significand_of(bits), lift, sign_mask(bits))
   proof if pieces.is_exact() { term_is_in_place(term, base, pieces.value()) }
@@ -279,14 +281,14 @@ inline fn multiply(a: u64, b: u64) -> (u64, u64) {
 inline fn significand_of(bits: u64) -> u64 {
   claim result == size_of(bits)
 
-  (bits & ((1 << fraction_bits) - 1)) | (~subnormal_mask(bits) & (1 << fraction_bits))
+  fraction_of(bits) | (~subnormal_mask(bits) & (1 << fraction_bits))
 }
 
 inline fn subnormal_mask(bits: u64) -> u64 {
   if bits & exponent_mask == 0 { u64.max_value() } else { 0 }
 }
 
-inline fn sign_mask(bits: u64) -> u64 { u64.wrap(Int.wrap(bits) >> 63) }
+inline fn sign_mask(bits: u64) -> u64 { u64.wrap(Int.wrap(bits) >> sign_position) }
 
 // This carries into the top bit for an infinity or a NaN.
 inline fn next_exponent(bits: u64) -> u64 { (bits & exponent_mask) +% (1 << fraction_bits) }

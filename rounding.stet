@@ -4,11 +4,8 @@ part proofs/rounding
 
 import big { Integer, Nat, power }
 import ./failures { Overflow }
-import ./floats { fraction_bits, smallest_float_position }
+import ./floats { fraction_bits, largest_bits, sign_position, smallest_float_position }
 import ./meaning { overflows, reaches, rounds_to, steps_of_bits, units_of_bits }
-
-// The bits of the largest finite float.
-const largest_bits: u64 = 0x7fef_ffff_ffff_ffff
 
 // The digits that didn't fit, as a fraction of the last digit that did.
 type Remainder = zero | under_half | half | over_half
@@ -82,5 +79,5 @@ fn with_sign(bits: u64, is_negative: Bool) -> F64 {
     meaning.size_bits(result) == bits and meaning.has_minus(result) == is_negative
   }
 
-  F64.from_bits(bits | (u64(is_negative) << 63))
+  F64.from_bits(bits | (u64(is_negative) << sign_position))
 }

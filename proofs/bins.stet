@@ -6,8 +6,8 @@ const largest_product: i128 = (1 << 106) - 1
 
 // What 1 in a bin is worth, in units.
 spec fn weight(bin: Int) -> Int {
-  size = power(2, max(bin % 0x800, 1) - 1 + smallest_float_position)
-  if bin < 0x800 { size } else { -size }
+  size = power(2, max(bin % bins_per_sign, 1) - 1 + smallest_float_position)
+  if bin < bins_per_sign { size } else { -size }
 }
 
 spec fn held(bins: [u64]) -> Int {
@@ -22,17 +22,21 @@ spec fn products_held(bins: [i128]) -> Int {
 
 // Whether there's no infinity or NaN in the bins from `first` up.
 spec fn are_finite_from(bins: [u64; bin_count], first: Int) -> Bool {
-  (first > 0x7ff or bins[0x7ff] == 0) and (first > 0xfff or bins[0xfff] == 0)
+  (first > positive_not_finite_bin or bins[positive_not_finite_bin] == 0)
+    and (first > negative_not_finite_bin or bins[negative_not_finite_bin] == 0)
 }
 
 proof fn term_in_its_bin(term: F64, bin: Int, significand: Int) {
-  require bin == term.bits() / (1 << 52)
-  require significand == term.bits() % (1 << 52) + if bin % 0x800 == 0 { 0 } else { 1 << 52 }
+  require bin == term.bits() / (1 << fraction_bits)
+  require significand
+    == term.bits() % (1 << fraction_bits)
+      + if bin % bins_per_sign == 0 { 0 } else { 1 << fraction_bits }
 
   claim significand * weight(bin) == meaning.units_of(term)
-  claim (meaning.kind_of(term) == :finite) == (bin != 0x7ff and bin != 0xfff)
+  claim (meaning.kind_of(term) == :finite)
+    == (bin != positive_not_finite_bin and bin != negative_not_finite_bin)
 
-  big.exponents_add(2, max(bin % 0x800, 1) - 1, smallest_float_position)
+  big.exponents_add(2, max(bin % bins_per_sign, 1) - 1, smallest_float_position)
 }
 
 proof fn held_after_store(before: [u64], after: [u64], at: Int) {
