@@ -2,23 +2,16 @@ import big { Integer }
 import bytes { Bytes }
 import json { Json }
 import random
+import ./failures { bits_or_none }
 import ./model {
-  leading_digits, quotient_bits, root_bits, rounded_bits, units_of, units_of_product,
+  leading_digits, model_text, quotient_bits, root_bits, rounded_bits, units_of, units_of_product,
 }
-import ./samples { Sample }
-
-const infinity = F64.infinity()
-const largest = F64.max_value()
-const smallest = F64.from_bits(1)
+import ./samples { Sample, infinity, largest, smallest }
 
 fn one_by_one(terms: [F64]) -> Total {
   var total = Total.new()
   for term in terms { total.add(term) }
   total
-}
-
-fn Total.bits(self, direction: Round) -> u64? {
-  (@round(direction) catch _ { return none }).bits()
 }
 
 type Step =
@@ -58,7 +51,7 @@ fn model_after(steps: [Step]) -> Integer {
 test "a total holds and rounds what the model does" (steps: List<Step>, direction: Round) {
   total = total_after(steps)
   expect total.whole_units.to_integer() == model_after(steps)
-  expect total.bits(direction) == rounded_bits(model_after(steps), direction)
+  expect bits_or_none(() => total.round(direction)) == rounded_bits(model_after(steps), direction)
 }
 
 test "it agrees with the processor's fused multiply-add" (a: Sample, b: Sample, c: Sample) {
@@ -67,7 +60,7 @@ test "it agrees with the processor's fused multiply-add" (a: Sample, b: Sample, 
 }
 
 test "a float comes back as it went in" (x: F64, direction: Round) {
-  expect one_by_one([x]).bits(direction) == (if x == 0.0 { 0.0 } else { x }).bits()
+  expect one_by_one([x]).round(direction).bits() == (if x == 0.0 { 0.0 } else { x }).bits()
 }
 
 test "small terms survive beside large ones" {
@@ -90,14 +83,14 @@ test "a product too small for a float still counts" {
   var total = Total.new()
   total.subtract_product(smallest, smallest)
   expect total.round(:floor) == -smallest
-  expect total.bits(:ceiling) == (-0.0).bits()
+  expect total.round(:ceiling).bits() == (-0.0).bits()
 }
 
 test "an exact zero is positive, whatever made it" {
   direction = each(Round.all)
-  expect Total.new().bits(direction) == 0
-  expect one_by_one([-0.0]).bits(direction) == 0
-  expect one_by_one([-1.0, 1.0]).bits(direction) == 0
+  expect Total.new().round(direction).bits() == 0
+  expect one_by_one([-0.0]).round(direction).bits() == 0
+  expect one_by_one([-1.0, 1.0]).round(direction).bits() == 0
 }
 
 test "infinities and NaNs act as they do in float arithmetic" {
@@ -105,7 +98,7 @@ test "infinities and NaNs act as they do in float arithmetic" {
   (a, b, c) = (each(values), each(values), each(values))
   var total = one_by_one([c])
   total.subtract_product(a, b)
-  expect total.bits(:floor) == (c - a * b).bits()
+  expect total.round(:floor).bits() == (c - a * b).bits()
   expect total.is_finite() == (c - a * b).is_finite()
 }
 
@@ -125,7 +118,8 @@ test "any order and grouping gives the same bits" (terms: List<F64>, seed: Int, 
 
   expect groups[0] == one_by_one(terms)
   expect "{groups[0]}" == "{one_by_one(terms)}"
-  expect groups[0].bits(direction) == one_by_one(terms).bits(direction)
+  expect bits_or_none(() => groups[0].round(direction))
+    == bits_or_none(() => one_by_one(terms).round(direction))
 }
 
 test "subtracting what was added restores the total" (
@@ -334,10 +328,9 @@ test "a quotient is what the model says" (a: List<Step>, b: List<Step>, directio
   (dividend, divisor) = (total_after(a), total_after(b))
   if model_after(b).is_zero() {
     expect dividend.divided_by(divisor, direction) fails Undefined.division_by_zero
-  } else if quotient_bits(model_after(a).shl(2148), model_after(b), direction) is some(bits) {
-    expect dividend.divided_by(divisor, direction).bits() == bits
   } else {
-    expect dividend.divided_by(divisor, direction) fails Overflow { .. }
+    bits = bits_or_none(() => dividend.divided_by(divisor, direction))
+    expect bits == quotient_bits(model_after(a).shl(2148), model_after(b), direction)
   }
 }
 
@@ -397,7 +390,7 @@ test "a root is what the model says" (steps: List<Step>, direction: Round) {
   if units.negative {
     expect total.sqrt(direction) fails Undefined.negative_root
   } else {
-    bits: u64? = total.sqrt(direction).bits() catch Overflow(_) { none }
+    bits = bits_or_none(() => total.sqrt(direction))
     expect bits == root_bits(units.shl(2148), Integer.from_int(1), direction)
   }
 }
@@ -445,16 +438,6 @@ fn Fine.model(self) -> Integer {
   model_after(@steps).shl(fine_places).add(Integer.from_int(@digits).shl(fine_places - @places))
 }
 
-// Spells out numerator / 2^places units, where the places are a multiple of four.
-fn model_text(numerator: Integer, places: Size) -> Text {
-  point = 2148 + places
-  before_point = numerator.magnitude.shr(point).to_radix(16)
-  fraction = numerator.magnitude.low_bits(point).to_radix(16).pad_start(point / 4, '0')
-  "{if numerator.negative { "-" } else { "" }}0x{before_point}.{fraction.trim_end_chars("0")}".trim_suffix(
-    "."
-  )
-}
-
 fn parsed(text: Str) -> Total { Total.parse(text) else panic("this test's text is valid") }
 
 fn Fine.total(self) -> Total { parsed(model_text(@model(), fine_places)) }
@@ -468,11 +451,12 @@ fn expect_to_hold(total: Total, numerator: Integer, places: Size, direction: Rou
   expect json.try_decode<Report>(json.encode(report)) == report
   expect bytes.try_decode<Report>(bytes.encode(report)) == report
   expect total.compare(Total.new()) == numerator.sign()
-  expect total.bits(direction) == quotient_bits(numerator, denominator, direction)
+  expect bits_or_none(() => total.round(direction))
+    == quotient_bits(numerator, denominator, direction)
   if numerator.negative {
     expect total.sqrt(direction) fails Undefined.negative_root
   } else {
-    bits: u64? = total.sqrt(direction).bits() catch Overflow(_) { none }
+    bits = bits_or_none(() => total.sqrt(direction))
     expect bits == root_bits(numerator.shl(2148), denominator, direction)
   }
 }
@@ -502,7 +486,7 @@ test "digits below one unit count in comparisons and quotients" (
     expect left.total().compare(right.total()) == left.model().compare(right.model())
     expect (left.total() == right.total()) == (left.model() == right.model())
     if right.model().is_zero() { continue }
-    bits: u64? = left.total().divided_by(right.total(), direction).bits() catch Overflow(_) { none }
+    bits = bits_or_none(() => left.total().divided_by(right.total(), direction))
     expect bits == quotient_bits(left.model().shl(2148), right.model(), direction)
   }
 }
@@ -581,7 +565,7 @@ test "a product with either zero is the ordinary zero" {
     speck().times([-0.0]),
   )
 
-  expect "{total}" == "0x0" and total.bits(each(Round.all)) == 0
+  expect "{total}" == "0x0" and total.round(each(Round.all)).bits() == 0
 }
 
 test "it's the total's value that meets an infinity, and not its terms" {

@@ -1,3 +1,8 @@
+// Returns the bits of the call's float, or none if it overflows, which is how the model answers.
+pub fn bits_or_none(call: fn() -> F64 fails Overflow | Undefined) -> u64? {
+  call().bits() catch Overflow(_) { none }
+}
+
 expect "{Overflow { substitute: F64.infinity() }}" == "the rounded total is too large for a float"
 expect "{Underflow {}}" == "the total has digits that are too small for any float"
 expect "{Undefined.division_by_zero}" == "the quotient is undefined, since the divisor is zero"

@@ -1,4 +1,4 @@
-import ./model { units_of }
+import ./model { model_text, units_of }
 
 expect format(units_of(0.0), 0) == "0x0"
 expect format(units_of(256.0), 0) == "0x100"
@@ -49,12 +49,5 @@ test "a number is written in lower case, with no zeros to spare" (
   extra: u8,
 ) {
   units = Integer.from_int(digits).shl(place % 5000).add_int(low)
-  sign = if units.negative { "-" } else { "" }
-  for places in [0, 4 * Int(extra)] {
-    point = 2148 + places
-    before_point = units.magnitude.shr(point).to_radix(16)
-    fraction = units.magnitude.low_bits(point).to_radix(16).pad_start(point / 4, '0')
-    expect format(units, places)
-      == "{sign}0x{before_point}.{fraction.trim_end_chars("0")}".trim_suffix(".")
-  }
+  for places in [0, 4 * Int(extra)] { expect format(units, places) == model_text(units, places) }
 }

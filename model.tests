@@ -20,6 +20,15 @@ pub fn leading_digits(number: Integer, count: Size) -> Integer {
   if number.negative { size.neg() } else { size }
 }
 
+// Spells out numerator / 2^places units, where the places are a multiple of four.
+pub fn model_text(numerator: Integer, places: Size) -> Text {
+  point = 2148 + places
+  sign = if numerator.negative { "-" } else { "" }
+  before_point = numerator.magnitude.shr(point).to_radix(16)
+  fraction = numerator.magnitude.low_bits(point).to_radix(16).pad_start(point / 4, '0')
+  "{sign}0x{before_point}.{fraction.trim_end_chars("0")}".trim_suffix(".")
+}
+
 // Returns the bits of the rounded float, or none if it's too large.
 pub fn rounded_bits(units: Integer, direction: Round) -> u64? {
   search(units.negative, direction, mark => units.abs().compare(mark))

@@ -1,18 +1,9 @@
-import ./model { quotient_bits, root_bits, units_of }
-
-// Returns where rounding changes near a float: at it, halfway to the next one and at that one.
-fn marks_after(x: F64) -> List<Integer> {
-  largest = F64.max_value()
-  gap = if x == largest { F64(1).ldexp(971) } else { x.nextafter(largest) - x }
-  List.filled_by(3, halves => units_of(x).add(units_of(gap).shr(1).mul_int(halves)))
-}
-
-const normal = F64.smallest_normal()
-const smallest = F64.from_bits(1)
-const edges = [0.0, smallest, normal - smallest, normal, 1.0, 2.0 - F64.epsilon(), F64.max_value()]
+import ./failures { bits_or_none }
+import ./model { quotient_bits, root_bits }
+import ./samples { edges, marks_after }
 
 fn expect_quotient(numerator: Integer, denominator: Integer, direction: Round) {
-  bits: u64? = round_quotient(numerator, denominator.magnitude, direction).bits() catch _ { none }
+  bits = bits_or_none(() => round_quotient(numerator, denominator.magnitude, direction))
   expect bits == quotient_bits(numerator, denominator, direction)
 }
 
@@ -40,10 +31,7 @@ test "any quotient rounds as the model says" (
 }
 
 fn expect_root(numerator: Integer, denominator: Integer, direction: Round) {
-  bits: u64? = round_root(numerator.magnitude, denominator.magnitude, direction).bits() catch _ {
-    none
-  }
-
+  bits = bits_or_none(() => round_root(numerator.magnitude, denominator.magnitude, direction))
   expect bits == root_bits(numerator.abs(), denominator, direction)
 }
 

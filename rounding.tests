@@ -1,29 +1,23 @@
+import ./failures { bits_or_none }
 import ./model { rounded_bits, units_of }
-
-fn bits_or_none(units: Integer, direction: Round) -> u64? {
-  (to_float(units, direction) catch _ { return none }).bits()
-}
+import ./samples { edges, marks_after }
 
 fn power_of_two(exponent: Int) -> Integer { Integer.from_int(1).shl(2148 + exponent) }
 
+fn expect_rounding(units: Integer, direction: Round) {
+  expect bits_or_none(() => to_float(units, direction)) == rounded_bits(units, direction)
+}
+
 test "any number rounds as the model says" (digits: Int, place: u16, nudge: i8, direction: Round) {
-  units = Integer.from_int(digits).shl(place % 3300).add_int(nudge)
-  expect bits_or_none(units, direction) == rounded_bits(units, direction)
+  expect_rounding(Integer.from_int(digits).shl(place % 3300).add_int(nudge), direction)
 }
 
 test "numbers at, between and just beside floats round as the model says" {
-  direction = each(Round.all)
-  smallest = F64.from_bits(1)
-  normal = F64.smallest_normal()
-  largest = F64.max_value()
-  for x in [0.0, smallest, normal - smallest, normal, 1.0, 2.0 - F64.epsilon(), largest] {
-    gap = if x == largest { power_of_two(971) } else { units_of(x.nextafter(largest) - x) }
-    for halves in 0..=2 {
-      for nudge in -1..=1 {
-        units = units_of(x).add(gap.shr(1).mul_int(halves)).add_int(nudge)
-        expect bits_or_none(units, direction) == rounded_bits(units, direction)
-        expect bits_or_none(units.neg(), direction) == rounded_bits(units.neg(), direction)
-      }
+  (direction, x) = (each(Round.all), each(edges))
+  for mark in marks_after(x) {
+    for nudge in -1..=1 {
+      expect_rounding(mark.add_int(nudge), direction)
+      expect_rounding(mark.add_int(nudge).neg(), direction)
     }
   }
 }
@@ -47,7 +41,7 @@ test "an overflow carries the result that IEEE 754 gives" {
     (Round.floor, F64.max_value(), -F64.infinity()),
   )
 
-  expect bits_or_none(units, direction) is none
+  expect to_float(units, direction) fails Overflow { .. }
   expect (to_float(units, direction) catch e { e.substitute }) == if_positive
   expect (to_float(units.neg(), direction) catch e { e.substitute }) == if_negative
 }

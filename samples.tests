@@ -1,8 +1,26 @@
-// Floats for generated tests.
+// Floats and numbers for tests to try.
+
+import big { Integer }
+import ./model { units_of }
+
+pub const infinity = F64.infinity()
+pub const largest = F64.max_value()
+pub const smallest = F64.from_bits(1)
+const normal = F64.smallest_normal()
+
+// Floats where the gap to the next one changes, and the ends of the range.
+pub const edges = [0.0, smallest, normal - smallest, normal, 1.0, 2.0 - F64.epsilon(), largest]
+
+// Returns where rounding changes near a float: at it, halfway to the next one and at that one.
+pub fn marks_after(x: F64) -> List<Integer> {
+  gap = if x == largest { F64(1).ldexp(971) } else { x.nextafter(largest) - x }
+  List.filled_by(3, halves => units_of(x).add(units_of(gap).shr(1).mul_int(halves)))
+}
 
 // A few exponents, so that terms often overlap and cancel, at both ends of the range and between.
 type Band = subnormal | tiny | small | ordinary | large | huge
 
+// A finite float, for generated tests.
 pub type Sample { is_negative: Bool, band: Band, offset: u8, fraction: u64 }
 
 pub fn Sample.float(self) -> F64 {

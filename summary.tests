@@ -1,10 +1,9 @@
 import bytes { Bytes }
 import json { Json }
 import random
+import ./failures { bits_or_none }
 import ./model { quotient_bits, root_bits, units_of }
-import ./samples { Sample }
-
-const infinity = F64.infinity()
+import ./samples { Sample, infinity }
 
 type Change = add(F64) | remove(F64)
 
@@ -303,8 +302,7 @@ test "each figure is what the model says" (
       continue
     }
 
-    bits: u64? = summary.figure(figure, direction).bits() catch Overflow(_) { none }
-    expect bits == expected
+    expect bits_or_none(() => summary.figure(figure, direction)) == expected
   }
 }
 
