@@ -6,7 +6,7 @@ import ./failures { bits_or_none }
 import ./model {
   leading_digits, model_text, quotient_bits, root_bits, rounded_bits, units_of, units_of_product,
 }
-import ./samples { Sample, infinity, largest, smallest }
+import ./samples { Fine, Sample, Step, fine_places, infinity, largest, model_after, smallest }
 
 fn one_by_one(terms: [F64]) -> Total {
   var total = Total.new()
@@ -14,11 +14,28 @@ fn one_by_one(terms: [F64]) -> Total {
   total
 }
 
-type Step =
-  | add(Sample)
-  | subtract(Sample)
-  | add_product(Sample, Sample)
-  | subtract_product(Sample, Sample)
+fn products(pairs: [(F64, F64)]) -> Total {
+  var total = Total.new()
+  for (a, b) in pairs { total.add_product(a, b) }
+  total
+}
+
+fn parsed(text: Str) -> Total { Total.parse(text) else panic("this test's text is valid") }
+
+// A sixteenth of a unit.
+fn speck() -> Total { parsed("0x0.{"0".repeat(537)}1") }
+
+fn Total.times(self, factors: [F64]) -> Total {
+  var total = copy self
+  for factor in factors { total.multiply(factor) }
+  total
+}
+
+fn Total.shortened(self, count: DigitCount) -> Total {
+  var total = copy self
+  total.shorten(count)
+  total
+}
 
 fn total_after(steps: [Step]) -> Total {
   var total = Total.new()
@@ -34,18 +51,27 @@ fn total_after(steps: [Step]) -> Total {
   total
 }
 
-fn model_after(steps: [Step]) -> Integer {
-  var units = Integer.from_int(0)
-  for step in steps {
-    units = match step {
-      :add(x) => units.add(units_of(x.float()))
-      :subtract(x) => units.sub(units_of(x.float()))
-      :add_product(a, b) => units.add(units_of_product(a.float(), b.float()))
-      :subtract_product(a, b) => units.sub(units_of_product(a.float(), b.float()))
-    }
-  }
+fn Fine.total(self) -> Total { parsed(model_text(@model(), fine_places)) }
 
-  units
+data Report is Json, Bytes { total: Total }
+
+// Checks each way to read a total that should be numerator / 2^places units.
+fn expect_to_hold(total: Total, numerator: Integer, places: Size, direction: Round) {
+  denominator = Integer.from_int(1).shl(places)
+  report = Report { total }
+  expect "{total}" == model_text(numerator, places)
+  expect Total.parse("{total}") == total
+  expect json.try_decode<Report>(json.encode(report)) == report
+  expect bytes.try_decode<Report>(bytes.encode(report)) == report
+  expect total.compare(Total.new()) == numerator.sign()
+  expect bits_or_none(() => total.round(direction))
+    == quotient_bits(numerator, denominator, direction)
+  if numerator.negative {
+    expect total.sqrt(direction) fails Undefined.negative_root
+  } else {
+    bits = bits_or_none(() => total.sqrt(direction))
+    expect bits == root_bits(numerator.shl(2148), denominator, direction)
+  }
 }
 
 test "a total holds and rounds what the model does" (steps: List<Step>, direction: Round) {
@@ -216,8 +242,6 @@ test "zero has no floats, and an infinity has one" {
   expect one_by_one([F64.nan()]).to_floats().map(x => x.is_nan()) == [true]
 }
 
-data Report is Json, Bytes { total: Total }
-
 test "a total can be sent as text, JSON or bytes, and added to" (steps: List<Step>, x: F64) {
   var total = total_after(steps)
   total.add(x)
@@ -316,12 +340,6 @@ test "a list whose sizes spread out partway is added once, in full" {
   total.add_dot(terms, terms)
   for term in terms { expected.add_product(term, term) }
   expect total == expected
-}
-
-fn products(pairs: [(F64, F64)]) -> Total {
-  var total = Total.new()
-  for (a, b) in pairs { total.add_product(a, b) }
-  total
 }
 
 test "a quotient is what the model says" (a: List<Step>, b: List<Step>, direction: Round) {
@@ -427,38 +445,12 @@ test "zero, infinity and NaN are their own roots, and nothing below zero has one
   expect one_by_one([-infinity]).sqrt(direction) fails Undefined.negative_root
 }
 
-// A total with digits below one unit, for generated tests. It's a total of floats and products,
-// plus digits / 2^places units.
-type Fine { steps: List<Step>, digits: i16, places: u8 }
-
-// The model counts these in units of 2^-2404.
-const fine_places = 256
-
-fn Fine.model(self) -> Integer {
-  model_after(@steps).shl(fine_places).add(Integer.from_int(@digits).shl(fine_places - @places))
-}
-
-fn parsed(text: Str) -> Total { Total.parse(text) else panic("this test's text is valid") }
-
-fn Fine.total(self) -> Total { parsed(model_text(@model(), fine_places)) }
-
-// Checks each way to read a total that should be numerator / 2^places units.
-fn expect_to_hold(total: Total, numerator: Integer, places: Size, direction: Round) {
-  denominator = Integer.from_int(1).shl(places)
-  report = Report { total }
-  expect "{total}" == model_text(numerator, places)
-  expect Total.parse("{total}") == total
-  expect json.try_decode<Report>(json.encode(report)) == report
-  expect bytes.try_decode<Report>(bytes.encode(report)) == report
-  expect total.compare(Total.new()) == numerator.sign()
-  expect bits_or_none(() => total.round(direction))
-    == quotient_bits(numerator, denominator, direction)
-  if numerator.negative {
-    expect total.sqrt(direction) fails Undefined.negative_root
-  } else {
-    bits = bits_or_none(() => total.sqrt(direction))
-    expect bits == root_bits(numerator.shl(2148), denominator, direction)
-  }
+test "by default a quotient or a root rounds to the nearest float, and a tie to the even one" {
+  // Each result here is 2^53 + 1 or 2^53 + 3, which are halfway between floats.
+  (odd, nearest) = each((1, 9007199254740992.0), (3, 9007199254740996.0))
+  tie = Integer.from_int((1 << 53) + odd)
+  expect parsed("0x{tie.to_radix(16)}").divided_by(Total.of([1.0])) == nearest
+  expect parsed("0x{tie.mul(tie).to_radix(16)}").sqrt() == nearest
 }
 
 test "digits below one unit survive adding, merging and subtracting" (
@@ -491,9 +483,6 @@ test "digits below one unit count in comparisons and quotients" (
   }
 }
 
-// A sixteenth of a unit.
-fn speck() -> Total { parsed("0x0.{"0".repeat(537)}1") }
-
 test "a digit below one unit breaks a tie, and is too small for the list of floats" {
   half = F64.epsilon() / 2.0
   var above = one_by_one([1.0, half]), below = one_by_one([1.0, half])
@@ -514,12 +503,6 @@ test "merging digits below one unit leaves an infinity as it is" {
   var total = one_by_one([-infinity])
   total.merge(speck())
   expect total == one_by_one([-infinity])
-}
-
-fn Total.times(self, factors: [F64]) -> Total {
-  var total = copy self
-  for factor in factors { total.multiply(factor) }
-  total
 }
 
 test "a total is multiplied without being rounded" {
@@ -640,12 +623,6 @@ test "a rate that's applied every month for thirty years loses nothing" {
   expect_to_hold(total, numerator, 52 * 360, each(Round.all))
 }
 
-fn Total.shortened(self, count: DigitCount) -> Total {
-  var total = copy self
-  total.shorten(count)
-  total
-}
-
 test "a product of many probabilities survives being kept short" {
   var total = Total.of([1.0])
   for _ in 0..4 { total = total.times(List.filled(100, 0.1)).shortened(128) }
@@ -747,17 +724,5 @@ test "a spare zero after a digit below one unit is read, and isn't written" {
 }
 
 test "spare zeros never change whether a total is read, or its value" (start: Fine, zeros: u16) {
-  written = "{start.total()}"
-  text = if written.has('.') { written } else { "{written}.0" }
-  padded = text + "0".repeat(zeros % 2000)
-  expect Total.parse(padded) == start.total()
-
-  has_no_tail = start.model().magnitude.low_bits(fine_places).is_zero()
-  for (first, second) in [(padded, "0x0"), ("0x0", padded), (padded, padded)] {
-    summary = Summary.parse("1 {first} {second}")
-    expect (summary is not none) == has_no_tail
-    if summary is some(read) {
-      expect read.sum == parsed(first) and read.sum_of_squares == parsed(second)
-    }
-  }
+  expect Total.parse(start.padded_text(zeros % 2000)) == start.total()
 }

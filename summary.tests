@@ -3,7 +3,7 @@ import json { Json }
 import random
 import ./failures { bits_or_none }
 import ./model { quotient_bits, root_bits, units_of }
-import ./samples { Sample, infinity }
+import ./samples { Fine, Sample, fine_places, infinity }
 
 type Change = add(F64) | remove(F64)
 
@@ -232,6 +232,18 @@ test "a summary's totals may have any number of spare zeros" {
   expect Summary.parse("1 0x1.8 0x2.4{zeros}") == Summary.of([1.5])
 }
 
+test "spare zeros never change whether a summary is read, or its totals" (start: Fine, zeros: u16) {
+  padded = start.padded_text(zeros % 2000)
+  has_tail = not start.model().magnitude.low_bits(fine_places).is_zero()
+  for (first, second) in [(padded, "0x0"), ("0x0", padded), (padded, padded)] {
+    summary = Summary.parse("1 {first} {second}")
+    expect (summary is none) == has_tail
+    if summary is some(read) {
+      expect Total.parse(first) == read.sum and Total.parse(second) == read.sum_of_squares
+    }
+  }
+}
+
 type Figure = mean | population_variance | sample_variance | population_deviation | sample_deviation
 
 const spreads = Figure.all.filter(figure => figure != :mean)
@@ -409,8 +421,6 @@ test "by default a figure rounds to the nearest float, and a tie to the even one
   expect parsed("2 0x0 0x{plain}").sample_variance() == nearest
   expect parsed("1 0x0 0x{squared}").population_deviation() == nearest
   expect parsed("2 0x0 0x{squared}").sample_deviation() == nearest
-  expect parsed("1 0x{plain} 0x0").sum.divided_by(Total.of([1.0])) == nearest
-  expect parsed("1 0x{squared} 0x0").sum.sqrt() == nearest
 }
 
 // The sizes that README.md tells a reader to allow.
