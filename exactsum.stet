@@ -5,6 +5,8 @@ pub module
 
 must not panic
 
+part total/add
+part total/merge
 part proofs/exactsum
 
 import big { Integer, Nat, power }
@@ -35,10 +37,6 @@ pub type DigitCount = Int where it >= 0
 
 // Floats span 2,098 places, and each one in a list starts at least 53 below the one before.
 pub const max_floats = 40
-
-// Each faster way to add a list has a fixed cost, which only lists of about these sizes repay.
-const min_vector_size = 32
-const min_binned_size = 4000
 
 // Returns the sum of the terms, rounded once.
 pub fn sum(terms: [F64], direction: Round = :half_even) -> F64 fails Overflow {
@@ -124,167 +122,6 @@ pub fn Total.of(terms: [F64]) -> Total {
   var total = Total.new()
   total.add_all(terms)
   total
-}
-
-pub fn Total.add(edit self, x: F64) {
-  claim never panics
-  claim @is_finite() == ((old self).is_finite() and x.is_finite())
-  claim @kind == (old @kind).plus(kind_of(x))
-  claim @tail == old @tail
-  claim if x.is_finite() { @units() == (old self).units() + meaning.units_of(x) }
-
-  if parts_of(x) is some(parts) {
-    proof big.exponents_add(2, parts.scale, smallest_float_position)
-    @whole_units.add(parts.significand, parts.scale + smallest_float_position)
-  } else {
-    @kind = @kind.plus(Kind.of(x))
-  }
-}
-
-pub fn Total.subtract(edit self, x: F64) {
-  claim never panics
-  claim @is_finite() == ((old self).is_finite() and x.is_finite())
-  claim @kind == (old @kind).plus(kind_of(x).negated())
-  claim @tail == old @tail
-  claim if x.is_finite() { @units() == (old self).units() - meaning.units_of(x) }
-
-  @add(-x)
-}
-
-// Adds a * b with all of its digits, even if it's too large or too small to be a float.
-pub fn Total.add_product(edit self, a: F64, b: F64) {
-  claim never panics
-  claim @is_finite() == ((old self).is_finite() and a.is_finite() and b.is_finite())
-  claim @kind == (old @kind).plus(kind_of_product(a, b))
-  claim @tail == old @tail
-  claim if a.is_finite() and b.is_finite() {
-    @units() == (old self).units() + steps_of(a) * steps_of(b)
-  }
-
-  if parts_of(a) is some(left) and parts_of(b) is some(right) {
-    product = i128(left.significand) * right.significand
-    position = left.scale + right.scale
-    proof lists.product_of_parts(left, right)
-    proof accumulator.next_piece(position)
-    @whole_units.add(Int(product & ((1 << piece_bits) - 1)), position)
-    @whole_units.add(Int(product >> piece_bits), position + piece_bits)
-  } else {
-    @kind = @kind.plus(Kind.of(a * b))
-  }
-}
-
-pub fn Total.subtract_product(edit self, a: F64, b: F64) {
-  claim never panics
-  claim @is_finite() == ((old self).is_finite() and a.is_finite() and b.is_finite())
-  claim @kind == (old @kind).plus(kind_of_product(a, b).negated())
-  claim @tail == old @tail
-  claim if a.is_finite() and b.is_finite() {
-    @units() == (old self).units() - steps_of(a) * steps_of(b)
-  }
-
-  @add_product(-a, b)
-}
-
-// Adds each term. On a long list that's faster than calling `add`.
-pub fn Total.add_all(edit self, terms: [F64]) {
-  claim never panics
-  claim @is_finite() == ((old self).is_finite() and terms.all(x => x.is_finite()))
-  claim @kind == (old @kind).plus(kind_of_terms(terms))
-  claim @tail == old @tail
-  claim if @is_finite() { @units() == (old self).units() + units_of_sum(terms) }
-
-  done = if terms.size < min_vector_size { 0 } else { narrow.add_leading(edit @whole_units, terms) }
-  proof lists.next_terms(terms, done, terms.size)
-  if terms.size - done < min_binned_size {
-    for at in done..terms.size {
-      invariant @kind == (old @kind).plus(kind_of_terms(terms[..at]))
-
-      proof lists.next_term(terms, at)
-      @add(terms[at])
-    }
-  } else {
-    @kind = @kind.plus(bins.add_all(edit @whole_units, terms[done..]))
-  }
-}
-
-// Adds each left[i] * right[i]. On long lists that's faster than calling `add_product`.
-pub fn Total.add_dot(edit self, left: [F64], right: [F64]) {
-  require left.size == right.size
-
-  claim never panics
-  claim @is_finite()
-    == ((old self).is_finite() and left.all(x => x.is_finite()) and right.all(x => x.is_finite()))
-  claim @kind == (old @kind).plus(kind_of_dot(left, right))
-  claim @tail == old @tail
-  claim if @is_finite() { @units() == (old self).units() + units_of_dot(left, right) }
-
-  proof lists.when_a_dot_is_finite(left, right)
-  done = if left.size < min_vector_size {
-    0
-  } else {
-    narrow.add_leading_products(edit @whole_units, left, right)
-  }
-
-  proof lists.next_pairs(left, right, done, left.size)
-  if left.size - done < min_binned_size {
-    for at in done..left.size {
-      invariant @kind == (old @kind).plus(kind_of_dot(left[..at], right[..at]))
-
-      proof lists.next_pair(left, right, at)
-      @add_product(left[at], right[at])
-    }
-  } else {
-    @kind = @kind.plus(bins.add_dot(edit @whole_units, left[done..], right[done..]))
-  }
-}
-
-// Adds all of another total's terms.
-pub fn Total.merge(edit self, other: Total) {
-  claim never panics
-  claim @is_finite() == ((old self).is_finite() and other.is_finite())
-  claim @kind == (old @kind).plus(other.kind)
-  claim @value().is_same_as((old self).value().plus(other.value()))
-  claim if not other.has_tail() {
-    @units() == (old self).units() + other.units() and @tail == old @tail
-  }
-
-  @merge_value(other, negate: false)
-  @kind = @kind.plus(other.kind)
-}
-
-// Subtracts all of another total's terms.
-pub fn Total.subtract_total(edit self, other: Total) {
-  claim never panics
-  claim @is_finite() == ((old self).is_finite() and other.is_finite())
-  claim @kind == (old @kind).plus(other.kind.negated())
-  claim @value().is_same_as((old self).value().plus(other.value().negated()))
-  claim if not other.has_tail() {
-    @units() == (old self).units() - other.units() and @tail == old @tail
-  }
-
-  @merge_value(other, negate: true)
-  @kind = @kind.plus(other.kind.negated())
-}
-
-inline fn Total.merge_value(edit self, other: Total, negate: Bool) {
-  claim @kind == old @kind
-  claim @value().is_same_as(
-    (old self).value().plus(if negate { other.value().negated() } else { other.value() })
-  )
-  claim if not other.has_tail() {
-    @units() == (old self).units() + (if negate { -other.units() } else { other.units() })
-      and @tail == old @tail
-  }
-
-  if other.has_tail() {
-    (own, others) = @common_numerators(other)
-    numerator = if negate { own.sub(others) } else { own.add(others) }
-    places = @tail.places() + other.tail.places()
-    proof big.exponents_add(2, @tail.places(), other.tail.places())
-    self = Total { ..Total.from_fraction(numerator, places), kind: @kind }
-  } else {
-    @whole_units.merge(other.whole_units, negate)
-  }
 }
 
 // Multiplies the total by the factor, keeping every digit. So each call can lengthen the total by

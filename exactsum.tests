@@ -1,11 +1,7 @@
-import big { Integer }
 import bytes { Bytes }
 import json { Json }
-import random
 import ./failures { bits_or_none }
-import ./model {
-  leading_digits, model_text, quotient_bits, root_bits, rounded_bits, units_of, units_of_product,
-}
+import ./model { leading_digits, model_text, quotient_bits, root_bits, rounded_bits, units_of }
 import ./samples { Fine, Sample, Step, fine_places, infinity, largest, model_after, smallest }
 
 fn one_by_one(terms: [F64]) -> Total {
@@ -74,26 +70,8 @@ fn expect_to_hold(total: Total, numerator: Integer, places: Size, direction: Rou
   }
 }
 
-test "a total holds and rounds what the model does" (steps: List<Step>, direction: Round) {
-  total = total_after(steps)
-  expect total.whole_units.to_integer() == model_after(steps)
-  expect bits_or_none(() => total.round(direction)) == rounded_bits(model_after(steps), direction)
-}
-
-test "it agrees with the processor's fused multiply-add" (a: Sample, b: Sample, c: Sample) {
-  total = total_after([:add_product(a, b), :add(c)])
-  expect (total.round() catch e { e.substitute }) == a.float().mul_add(b.float(), c.float())
-}
-
 test "a float comes back as it went in" (x: F64, direction: Round) {
   expect one_by_one([x]).round(direction).bits() == (if x == 0.0 { 0.0 } else { x }).bits()
-}
-
-test "small terms survive beside large ones" {
-  expect one_by_one([1e100, 1.0, -1e100]).round() == 1.0
-  expect one_by_one([largest, smallest, -largest]).round() == smallest
-  expect one_by_one([1.0, F64.epsilon() / 2.0]).round() == 1.0
-  expect one_by_one([1.0, F64.epsilon() / 2.0, smallest]).round() == 1.0 + F64.epsilon()
 }
 
 test "only the final total can overflow" {
@@ -105,60 +83,11 @@ test "only the final total can overflow" {
   expect total.round() == largest
 }
 
-test "a product too small for a float still counts" {
-  var total = Total.new()
-  total.subtract_product(smallest, smallest)
-  expect total.round(:floor) == -smallest
-  expect total.round(:ceiling).bits() == (-0.0).bits()
-}
-
 test "an exact zero is positive, whatever made it" {
   direction = each(Round.all)
   expect Total.new().round(direction).bits() == 0
   expect one_by_one([-0.0]).round(direction).bits() == 0
   expect one_by_one([-1.0, 1.0]).round(direction).bits() == 0
-}
-
-test "infinities and NaNs act as they do in float arithmetic" {
-  values = [0.0, -2.0, 3.0, infinity, -infinity, F64.nan()]
-  (a, b, c) = (each(values), each(values), each(values))
-  var total = one_by_one([c])
-  total.subtract_product(a, b)
-  expect total.round(:floor).bits() == (c - a * b).bits()
-  expect total.is_finite() == (c - a * b).is_finite()
-}
-
-test "finite terms can't cancel an infinity, however large they are" {
-  var total = one_by_one([-infinity])
-  total.add_product(largest, largest)
-  expect total.round() == -infinity
-}
-
-test "any order and grouping gives the same bits" (terms: List<F64>, seed: Int, direction: Round) {
-  var rng = random.new(seed), groups = terms.map(term => one_by_one([term])) + [Total.new()]
-  while groups.size > 1 {
-    group = groups.swap_remove(rng.below(groups.size))
-    into = rng.below(groups.size)
-    groups[into].merge(group)
-  }
-
-  expect groups[0] == one_by_one(terms)
-  expect "{groups[0]}" == "{one_by_one(terms)}"
-  expect bits_or_none(() => groups[0].round(direction))
-    == bits_or_none(() => one_by_one(terms).round(direction))
-}
-
-test "subtracting what was added restores the total" (
-  start: List<F64>,
-  steps: List<Step>,
-  x: Sample,
-) {
-  var total = one_by_one(start)
-  total.add(x.float())
-  total.merge(total_after(steps))
-  total.subtract(x.float())
-  total.subtract_total(total_after(steps))
-  expect total == one_by_one(start)
 }
 
 test "totals compare as the model's numbers do" (shared: List<Step>, a: List<Step>, b: List<Step>) {
@@ -183,21 +112,6 @@ test "infinite and NaN totals subtract and compare as floats do" {
   expect (total == one_by_one([b])) == (a.bits() == b.bits())
   total.subtract_total(one_by_one([b]))
   expect total == one_by_one([a - b])
-}
-
-test "a total that's doubled far past any product is still exact" {
-  start = each(largest, -largest)
-  var total = Total.new()
-  total.add_product(start, largest)
-  for _ in 0..500 { total.merge(total) }
-  expect total.whole_units.to_integer() == units_of_product(start, largest).shl(500)
-  expect Total.parse("{total}") == total
-
-  var small = one_by_one([smallest])
-  small.merge(total)
-  expect small.round() fails Overflow { .. }
-  small.subtract_total(total)
-  expect small.round() == smallest
 }
 
 test "the floats carry every digit, or the failure says why they can't" (steps: List<Step>) {
@@ -283,29 +197,6 @@ test "a total's text is the same in every version" {
   expect Total.parse(text) == one_by_one([x])
 }
 
-// Repeats the values up to the size, or gives zeros if there are none.
-fn cycled(values: [F64], size: Size) -> List<F64> {
-  List.filled_by(size, i => if values.is_empty() { 0.0 } else { values[i % values.size] })
-}
-
-test "a list adds as its terms do one by one" (
-  a: List<F64>,
-  b: List<F64>,
-  start: F64,
-  is_long: Bool,
-) {
-  set_time_limit(120s)
-  size = a.size + if is_long { min_binned_size } else { 0 }
-  (left, right) = (cycled(a, size), cycled(b, size))
-  var total = one_by_one([start]), expected = one_by_one([start] + left)
-  total.add_all(left)
-  expect total == expected
-
-  total.add_dot(left, right)
-  for at in 0..size { expected.add_product(left[at], right[at]) }
-  expect total == expected
-}
-
 expect sum([0.1, 0.2, 0.3]) == 0.6
 expect sum([1.0, 1e-30], :ceiling) == 1.0 + F64.epsilon()
 expect dot([1e200, 3.0, -1e200], [1e200, 0.5, 1e200]) == 1.5
@@ -325,21 +216,6 @@ test "every call that overflows carries the result that IEEE 754 gives" {
   expect (dot(terms, terms, :floor) catch e { e.substitute }) == largest
   expect (Total.of(terms).to_floats() catch Overflow(e) { [e.substitute] }) == [-infinity]
   expect (Total.of(terms).leading_floats(1) catch e { [e.substitute] }) == [-infinity]
-}
-
-test "a list whose sizes spread out partway is added once, in full" {
-  var rng = random.new(1)
-  wide_count = each(0, 100, min_binned_size + 100)
-  terms = List.filled_by(
-    1500 + wide_count,
-    i => rng.normal().ldexp(if i < 1500 { 0 } else { rng.between(-400, 400) }),
-  )
-  expect Total.of(terms) == one_by_one(terms)
-
-  var total = Total.new(), expected = Total.new()
-  total.add_dot(terms, terms)
-  for term in terms { expected.add_product(term, term) }
-  expect total == expected
 }
 
 test "a quotient is what the model says" (a: List<Step>, b: List<Step>, direction: Round) {
@@ -453,21 +329,6 @@ test "by default a quotient or a root rounds to the nearest float, and a tie to 
   expect parsed("0x{tie.mul(tie).to_radix(16)}").sqrt() == nearest
 }
 
-test "digits below one unit survive adding, merging and subtracting" (
-  a: Fine,
-  b: Fine,
-  c: Fine,
-  x: Sample,
-  direction: Round,
-) {
-  var total = a.total()
-  total.merge(b.total())
-  total.add(x.float())
-  total.subtract_total(c.total())
-  expected = a.model().add(b.model()).add(units_of(x.float()).shl(fine_places)).sub(c.model())
-  expect_to_hold(total, expected, fine_places, direction)
-}
-
 test "digits below one unit count in comparisons and quotients" (
   shared: List<Step>,
   a: Fine,
@@ -497,12 +358,6 @@ test "a digit below one unit breaks a tie, and is too small for the list of floa
 
   above.merge(below)
   expect above.to_floats() == [2.0, F64.epsilon()]
-}
-
-test "merging digits below one unit leaves an infinity as it is" {
-  var total = one_by_one([-infinity])
-  total.merge(speck())
-  expect total == one_by_one([-infinity])
 }
 
 test "a total is multiplied without being rounded" {
