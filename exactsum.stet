@@ -7,6 +7,8 @@ must not panic
 
 part total/add
 part total/merge
+part total/multiply
+part total/shorten
 part proofs/exactsum
 
 import big { Integer, Nat, power }
@@ -32,8 +34,6 @@ pub type Overflow = failures.Overflow
 pub type Underflow = failures.Underflow
 pub type Undefined = failures.Undefined
 pub type Summary = summary.Summary
-
-pub type DigitCount = Int where it >= 0
 
 // Floats span 2,098 places, and each one in a list starts at least 53 below the one before.
 pub const max_floats = 40
@@ -122,48 +122,6 @@ pub fn Total.of(terms: [F64]) -> Total {
   var total = Total.new()
   total.add_all(terms)
   total
-}
-
-// Multiplies the total by the factor, keeping every digit. So each call can lengthen the total by
-// as many digits as the factor has, which `shorten` can drop again.
-//
-// Infinities and NaNs multiply as floats do. A finite total counts as finite however large, and as
-// nonzero however small.
-pub fn Total.multiply(edit self, factor: F64) {
-  claim never panics
-  claim @is_finite() == ((old self).is_finite() and factor.is_finite())
-  claim @kind == meaning.kind_of_multiple(old @kind, (old self).value(), factor)
-  claim if @is_finite() { @value().is_same_as((old self).value().times(factor)) }
-
-  if @is_finite() and parts_of(factor) is some(parts) {
-    product = @numerator().mul_int(parts.significand).shl(parts.scale)
-    places = @tail.places() + smallest_float_position
-    proof big.exponents_add(2, @tail.places(), smallest_float_position)
-    self = Total.from_fraction(product, places)
-  } else {
-    // The result isn't finite, so any float will do that has the total's sign, and is zero only if
-    // the total is.
-    rounded = @round(:up) catch overflow { overflow.substitute }
-    proof if @is_finite() { the_stand_in_has_its_sign(self) }
-    @kind = Kind.of(rounded * factor)
-  }
-}
-
-// Keeps `count` binary digits, from the highest 1 in the total's absolute value, and drops the
-// rest. So the total moves toward zero, and the order of its terms can then matter. A total that
-// isn't finite doesn't change.
-pub fn Total.shorten(edit self, count: DigitCount) {
-  claim never panics
-  claim @kind == old @kind
-  claim if @is_finite() { @value().is_same_as((old self).value().shortened(count)) }
-
-  if not @is_finite() { return }
-  numerator = @numerator()
-  dropped = numerator.magnitude.bit_length() - count
-  if dropped <= 0 { return }
-  size = numerator.magnitude.shr(dropped).shl(dropped)
-  kept = Integer.from_sign_and_magnitude(numerator.negative, size)
-  self = Total.from_fraction(kept, @tail.places())
 }
 
 // Returns false if any term or factor was an infinity or a NaN. A finite total may still be too

@@ -1,7 +1,7 @@
 import bytes { Bytes }
 import json { Json }
 import ./failures { bits_or_none }
-import ./model { leading_digits, model_text, quotient_bits, root_bits, rounded_bits, units_of }
+import ./model { model_text, quotient_bits, root_bits, rounded_bits, units_of }
 import ./samples { Fine, Sample, Step, fine_places, infinity, largest, model_after, smallest }
 
 fn one_by_one(terms: [F64]) -> Total {
@@ -360,157 +360,6 @@ test "a digit below one unit breaks a tie, and is too small for the list of floa
   expect above.to_floats() == [2.0, F64.epsilon()]
 }
 
-test "a total is multiplied without being rounded" {
-  total = Total.of([0.1, 0.2]).times([10.0])
-  expect "{total}" == "0x3.0000000000000c"
-  expect total.round() == 3.0 and total.round(:ceiling) == 3.0000000000000004
-  expect total == products([(0.1, 10.0), (0.2, 10.0)])
-}
-
-test "two factors can come in either order" {
-  prices = Total.of([19.99, 5.01, 0.35])
-  total = prices.times([1.1, 1.2])
-  expect "{total}" == "0x21.7645a1cac082d0d0e5604189332978d4fdf3b65"
-  expect total.round() == 33.461999999999996 and total.round(:ceiling) == 33.462
-  expect total == prices.times([1.2, 1.1])
-}
-
-test "a multiplied total can be merged and added to" {
-  var halved = Total.of([1.0, 2.0]).times([0.5]), tripled = Total.of([1e100, 1.0]).times([3.0])
-  halved.merge(Total.of([4.0]))
-  halved.add(0.25)
-  tripled.subtract_product(1e100, 3.0)
-  expect "{halved}" == "0x5.c" and "{tripled}" == "0x3"
-}
-
-test "a multiplied total only overflows when it's rounded" {
-  expect Total.of([1e308, 1e308]).times([0.25]).round() == 5e307
-
-  huge = products([(1e300, 1e300)]).times([1e300])
-  expect huge.is_finite()
-  expect huge.round() fails Overflow { .. }
-  expect huge.times([1e-300, 1e-300]).round() == 1.0000000000000002e300
-}
-
-expect "{Total.of([-5.0]).times([-1.0])}" == "0x5"
-
-test "a product with either zero is the ordinary zero" {
-  total = each(
-    Total.of([-5.0]).times([0.0]),
-    Total.of([5.0]).times([-0.0]),
-    Total.new().times([-3.0]),
-    products([(1e200, 1e200)]).times([0.0]),
-    speck().times([-0.0]),
-  )
-
-  expect "{total}" == "0x0" and total.round(each(Round.all)).bits() == 0
-}
-
-test "it's the total's value that meets an infinity, and not its terms" {
-  (total, factor, expected) = each(
-    (Total.of([infinity]), -2.0, -infinity),
-    (Total.of([infinity]), 0.0, F64.nan()),
-    (Total.of([2.0, -1.0]), infinity, infinity),
-    (Total.of([1.0, -1.0]), infinity, F64.nan()),
-    (products([(-1e-200, 1e-200)]), infinity, -infinity),
-    (products([(1e200, 1e200)]), -infinity, -infinity),
-    (speck(), infinity, infinity),
-    (speck().times([-1.0]), infinity, -infinity),
-    (Total.of([1.0]), F64.nan(), F64.nan()),
-    (Total.of([F64.nan()]), 0.0, F64.nan()),
-  )
-
-  expect total.times([factor]) == Total.of([expected])
-}
-
-test "infinities and NaNs multiply as floats do" {
-  values = [0.0, -0.0, -2.0, 3.0, infinity, -infinity, F64.nan()]
-  (a, b) = (each(values), each(values))
-  expect Total.of([a]).times([b]) == Total.of([a * b])
-}
-
-test "multiplying a total of floats adds up their products" (terms: List<F64>, factor: Sample) {
-  for x in [factor.float(), 0.0] {
-    expect Total.of(terms).times([x]) == products(terms.map(term => (term, x)))
-  }
-}
-
-test "1 changes no total, and -1 subtracts it from zero" (start: Fine, x: F64) {
-  var total = start.total(), opposite = Total.new()
-  total.add(x)
-  opposite.subtract_total(total)
-  expect total.times([1.0]) == total and total.times([-1.0]) == opposite
-}
-
-test "a multiplied total is what the model says" (
-  start: List<Step>,
-  rounds: List<(Sample, Step)>,
-  direction: Round,
-) {
-  var total = total_after(start), numerator = model_after(start), places: Size = 0
-  for (factor, step) in rounds.first_items(5) {
-    total.multiply(factor.float())
-    total.merge(total_after([step]))
-    places += 2148
-    numerator = numerator.mul(units_of(factor.float())).add(model_after([step]).shl(places))
-  }
-
-  expect_to_hold(total, numerator, places, direction)
-}
-
-test "digits that factors push below one unit come back" {
-  start = Total.of([each(3.0, -3.0)])
-  tiny = start.times(List.filled(10, smallest))
-  expect tiny != Total.new() and tiny.round(:up).abs() == smallest
-  expect tiny.divided_by(tiny.times([0.25])) == 4.0
-  expect parsed("{tiny}").times(List.filled(20, F64(1).ldexp(537))) == start
-}
-
-test "a rate that's applied every month for thirty years loses nothing" {
-  var total = Total.new(), numerator = Integer.from_int(0)
-  rate = units_of(1.005).shr(2148 - 52)
-  for month in 1..=360 {
-    total.multiply(1.005)
-    total.add(100.0)
-    numerator = numerator.mul(rate).add(units_of(100.0).shl(52 * month))
-  }
-
-  expect_to_hold(total, numerator, 52 * 360, each(Round.all))
-}
-
-test "a product of many probabilities survives being kept short" {
-  var total = Total.of([1.0])
-  for _ in 0..4 { total = total.times(List.filled(100, 0.1)).shortened(128) }
-  expect total.times(List.filled(400, 10.0)).round() == 1.0000000000000222
-}
-
-// The scale takes a total far beyond the floats' range, at either end.
-fn Fine.scaled(self, scale: i8) -> Total {
-  @total().times(List.filled(Int(scale).abs() / 8, if scale < 0 { 1e-300 } else { 1e300 }))
-}
-
-test "keeping a total short barely changes it, whatever its size" (start: Fine, scale: i8) {
-  total = start.scaled(scale)
-  if total == Total.new() { return }
-  var error = total.shortened(128)
-  error.subtract_total(total)
-  expect error.divided_by(total, :down).abs() < F64(1).ldexp(-127)
-}
-
-test "a total that's too large for a float can be shortened" {
-  huge = products([(1e300, 1e300)]).times([1e300]).shortened(128)
-  expect huge.times([1e-300, 1e-300]).round() == 1.0000000000000002e300
-}
-
-test "a total that only just overflows can be shortened to the largest float" {
-  total = Total.of([largest, F64(1).ldexp(970)])
-  expect total.round() fails Overflow { .. }
-  expect total.leading_floats(0).is_empty()
-  expect total.shortened(54) == total
-  expect total.shortened(53) == Total.of([largest])
-  expect total.shortened(53).round() == largest
-}
-
 test "a total has no list of floats after about twenty factors, until it's shortened" {
   var total = Total.of([1.0]).times(List.filled(21, 1.005))
   expect total.to_floats().size == 20
@@ -519,52 +368,6 @@ test "a total has no list of floats after about twenty factors, until it's short
   total.shorten(128)
   expect "{total}" == "0x1.1db059e67765f61e4b3a02687db2554e"
   expect total.to_floats() == [1.115972155348025, 8.490895995763276e-17, -2.6321258080589874e-33]
-}
-
-test "shortening keeps the leading digits, and moves toward zero" {
-  (count, text) = each(
-    (0, "0x0"),
-    (1, "0x10"),
-    (3, "0x1c"),
-    (5, "0x1f"),
-    (6, "0x1f.8"),
-    (1 << 40, "0x1f.8"),
-    (Int.max_value(), "0x1f.8"),
-  )
-
-  expect "{parsed("0x1f.8").shortened(count)}" == text
-  expect "{parsed("-0x1f.8").shortened(count)}" == if count == 0 { "0x0" } else { "-{text}" }
-  for fixed in ["0x0", "inf", "-inf", "nan"] { expect "{parsed(fixed).shortened(count)}" == fixed }
-}
-
-test "the zeros between a total's digits count too" {
-  total = Total.of([1e100, 1.0])
-  expect total.shortened(333) == total
-  expect total.shortened(332) == Total.of([1e100])
-}
-
-test "shortening never rounds up, however near the next number is" {
-  sign = each("", "-")
-  expect "{parsed("{sign}0x0.{"f".repeat(750)}").shortened(8)}" == "{sign}0x0.ff"
-}
-
-test "a shortened total is what the model says" (
-  start: Fine,
-  count: u16,
-  x: Sample,
-  direction: Round,
-) {
-  var total = start.total().shortened(count % 5000)
-  expected = leading_digits(start.model(), count % 5000)
-  expect_to_hold(total, expected, fine_places, direction)
-
-  total.add(x.float())
-  expect "{total}" == model_text(expected.add(units_of(x.float()).shl(fine_places)), fine_places)
-}
-
-test "a shortened total doesn't store the far digits that it dropped" {
-  total = Total.of([each(1.0, -1.0)]).times(List.filled(100, 1.005))
-  expect total.has_tail() and not total.shortened(128).has_tail()
 }
 
 test "any number of spare zeros is read, and none is written" {
