@@ -9,6 +9,8 @@ part total/add
 part total/merge
 part total/multiply
 part total/shorten
+part total/round
+part total/to_floats
 part proofs/exactsum
 
 import big { Integer, Nat, power }
@@ -34,9 +36,6 @@ pub type Overflow = failures.Overflow
 pub type Underflow = failures.Underflow
 pub type Undefined = failures.Undefined
 pub type Summary = summary.Summary
-
-// Floats span 2,098 places, and each one in a list starts at least 53 below the one before.
-pub const max_floats = 40
 
 // Returns the sum of the terms, rounded once.
 pub fn sum(terms: [F64], direction: Round = :half_even) -> F64 fails Overflow {
@@ -146,183 +145,6 @@ fn Total.common_numerators(self, other: Total) -> (Integer, Integer) {
 
   if not @has_tail() and not other.has_tail() { return (@numerator(), other.numerator()) }
   (@numerator().shl(other.tail.places()), other.numerator().shl(@tail.places()))
-}
-
-// A unit is far below any float, so rounding only needs to know whether there's a tail.
-fn Total.stand_in(self) -> Integer {
-  claim result.value() == @rounding_units()
-
-  units = @whole_units.to_integer()
-  if @has_tail() and not units.magnitude.is_odd() { units.add_int(1) } else { units }
-}
-
-// Returns the total as a float, rounded once. By default that's the nearest float. `:floor` and
-// `:ceiling` give a lower and an upper bound, while `:down` and `:up` go toward and away from zero.
-//
-// It fails only if the total is finite and the rounded result is too large for a float.
-pub fn Total.round(self, direction: Round = :half_even) -> F64 fails Overflow {
-  claim never panics
-  claim fails == (@is_finite() and overflows(@rounding_units(), direction))
-  claim if succeeds and @is_finite() { rounds_to(@rounding_units(), direction, result) }
-  claim if succeeds { kind_of(result) == @kind }
-  claim if fails Overflow { substitute } {
-    identical(substitute, substitute_for(@rounding_units(), direction))
-  }
-
-  match @kind {
-    :finite => rounding.to_float(@stand_in(), direction)
-    :infinity => F64.infinity()
-    :negative_infinity => -F64.infinity()
-    :nan => F64.nan()
-  }
-}
-
-// Returns this total divided by another, rounded once. It's undefined if the divisor is zero.
-//
-// Infinities and NaNs divide as floats do, except that a finite total over an infinity is +0.0.
-pub fn Total.divided_by(self, divisor: Total, direction: Round = :half_even) -> F64
-    fails Overflow | Undefined {
-  spec answer = meaning.quotient_of(@kind, @value(), divisor.kind, divisor.value())
-  claim never panics
-  claim if succeeds { answer.rounds_to(direction, result) }
-  claim if fails Overflow { substitute } { answer.overflows_to(direction, substitute) }
-  claim if fails Undefined(reason) { answer.is_undefined_by(reason) }
-
-  // The totals' common denominator cancels, which leaves one numerator over the other.
-  (top, bottom) = @common_numerators(divisor)
-  if divisor.is_finite() and bottom.is_zero() { fail Undefined.division_by_zero }
-
-  match (@kind, divisor.kind) {
-    (:finite, :finite) => {
-      // Their units cancel too, so the shift puts the quotient back in units.
-      shifted = top.shl(binary_point)
-      signed = if bottom.negative { shifted.neg() } else { shifted }
-      ratios.round_quotient(signed, bottom.magnitude, direction)
-    }
-    (:finite, :infinity | :negative_infinity) => 0.0
-    (:infinity, :finite) => if bottom.negative { -F64.infinity() } else { F64.infinity() }
-    (:negative_infinity, :finite) => if bottom.negative { F64.infinity() } else { -F64.infinity() }
-    else => F64.nan()
-  }
-}
-
-// Returns the total's square root, rounded once. It's undefined if the total is below zero.
-pub fn Total.sqrt(self, direction: Round = :half_even) -> F64 fails Overflow | Undefined {
-  spec answer = meaning.root_of(@kind, @value())
-  claim never panics
-  claim if succeeds { answer.rounds_to(direction, result) }
-  claim if fails Overflow { substitute } { answer.overflows_to(direction, substitute) }
-  claim if fails Undefined(reason) { answer.is_undefined_by(reason) }
-
-  match @kind {
-    :finite => {
-      numerator = @numerator()
-      if numerator.negative { fail Undefined.negative_root }
-      denominator = Nat.from_u64(1).shl(@tail.places())
-      ratios.round_root(numerator.magnitude.shl(binary_point), denominator, direction)
-    }
-    :infinity => F64.infinity()
-    :negative_infinity => fail Undefined.negative_root
-    :nan => F64.nan()
-  }
-}
-
-// Returns at most `max_floats` floats that add up to exactly the total. The first is `round()`, and
-// each of the others is the nearest float to what's left. Zero has none, and a total that isn't
-// finite has just its infinity or NaN.
-pub fn Total.to_floats(self) -> List<F64> fails Overflow | Underflow {
-  spec is_too_large = @is_finite() and overflows(@rounding_units(), :half_even)
-  claim never panics
-  claim (fails Overflow { .. }) == is_too_large
-  claim if fails Overflow { substitute } {
-    identical(substitute, substitute_for(@rounding_units(), :half_even))
-  }
-
-  claim (fails Underflow {})
-    == (@is_finite() and not is_too_large and underflows(@rounding_units()))
-  claim if succeeds and @is_finite() {
-    not @has_tail() and units_of_sum(result) == @units() and are_leading_floats(result, @units())
-  }
-
-  claim if succeeds { result.size <= max_floats }
-  claim if not @is_finite() {
-    succeeds and result.size == 1 and kind_of(result[0]) == @kind
-  }
-
-  var rest = copy self
-  floats = rest.remove_floats(max_floats)
-  proof if @is_finite() { only_underflow_is_left(@rounding_units(), floats) }
-  if @is_finite() and not rest.stand_in().is_zero() { fail Underflow {} }
-  floats
-}
-
-// Returns up to `count` of the floats that `to_floats` starts with, and drops the other digits,
-// including any that are too small for a float. A count of 2 gives a double-double.
-pub fn Total.leading_floats(self, count: Size) -> List<F64> fails Overflow {
-  claim never panics
-  claim fails == (count > 0 and @is_finite() and overflows(@rounding_units(), :half_even))
-  claim if fails Overflow { substitute } {
-    identical(substitute, substitute_for(@rounding_units(), :half_even))
-  }
-
-  claim if succeeds { result.size <= count }
-  claim if succeeds and @is_finite() {
-    are_leading_floats(result, @rounding_units())
-      and (result.size == count or is_negligible(@rounding_units() - units_of_sum(result)))
-  }
-
-  claim if count > 0 and not @is_finite() {
-    succeeds and result.size == 1 and kind_of(result[0]) == @kind
-  }
-
-  var rest = copy self
-  rest.remove_floats(count)
-}
-
-fn Total.remove_floats(edit self, count: Size) -> List<F64> fails Overflow {
-  spec start = (old self).rounding_units()
-  spec was_finite = (old self).is_finite()
-  claim never panics
-  claim fails == (count > 0 and was_finite and overflows(start, :half_even))
-  claim if fails Overflow { substitute } {
-    identical(substitute, substitute_for(start, :half_even))
-  }
-
-  claim if succeeds { result.size <= min(count, max_floats) }
-  claim if succeeds and was_finite {
-    units_of_sum(result) + @rounding_units() == start and are_leading_floats(result, start)
-  }
-
-  claim if succeeds and was_finite and (result.size < count or result.size == max_floats) {
-    is_negligible(@rounding_units())
-  }
-
-  claim if count > 0 and not was_finite {
-    succeeds and result.size == 1 and kind_of(result[0]) == old @kind
-  }
-
-  var floats = List<F64>()
-  for taken in 0..count {
-    invariant floats.size == taken <= max_floats and @kind == old @kind
-    invariant units_of_sum(floats) + @rounding_units() == start
-      and are_leading_floats(floats, start)
-
-    // What's left shrinks by 53 places with each float, which is why `max_floats` are enough.
-    invariant if taken > 0 {
-      was_finite and not overflows(start, :half_even) and fits_after(taken, @rounding_units())
-    }
-
-    proof if taken > 0 { the_rest_never_overflows(taken, @rounding_units()) }
-    nearest = @round()
-    proof if was_finite { the_rest_shrinks(taken, @rounding_units(), nearest) }
-    if nearest == 0.0 { break }
-    floats.push(nearest)
-    if not @is_finite() { break }
-    proof steps_are_multiples_of_four(steps_of(nearest))
-    @subtract(nearest)
-  }
-
-  floats
 }
 
 // Returns -1, 0 or 1 as this total is less than, equal to or greater than the other, with no
