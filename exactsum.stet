@@ -1,5 +1,7 @@
 // Adds floats and their products with no rounding until the end, so that the same terms give the
 // same bits however they're ordered or grouped.
+//
+// This file says what a total is. The calls on one are in total/, with a part for each job.
 
 pub module
 
@@ -11,6 +13,8 @@ part total/multiply
 part total/shorten
 part total/round
 part total/to_floats
+part total/compare
+part total/text
 part proofs/exactsum
 
 import big { Integer, Nat, power }
@@ -103,15 +107,6 @@ pub fn Total.new() -> Total {
   Total { whole_units: Accumulator.new(), tail: Tail.zero(), kind: :finite }
 }
 
-// Returns a total of numerator / 2^places units.
-fn Total.from_fraction(take numerator: Integer, places: Size) -> Total {
-  claim result.is_finite()
-  claim result.value().is_same_as(meaning.over_power_of_two(numerator.value(), places))
-
-  (units, tail) = tails.split(numerator, places)
-  Total { whole_units: Accumulator.from_integer(units), tail, kind: :finite }
-}
-
 pub fn Total.of(terms: [F64]) -> Total {
   claim never panics
   claim result.kind == kind_of_terms(terms) and not result.has_tail()
@@ -130,6 +125,15 @@ pub fn Total.is_finite(self) -> Bool { @kind == :finite }
 // Whether it has any digits below one unit.
 internal fn Total.has_tail(self) -> Bool { not @tail.is_zero() }
 
+// Returns a total of numerator / 2^places units.
+fn Total.from_fraction(take numerator: Integer, places: Size) -> Total {
+  claim result.is_finite()
+  claim result.value().is_same_as(meaning.over_power_of_two(numerator.value(), places))
+
+  (units, tail) = tails.split(numerator, places)
+  Total { whole_units: Accumulator.from_integer(units), tail, kind: :finite }
+}
+
 // Returns a finite total's exact value in units, as a numerator over 2^tail.places().
 internal fn Total.numerator(self) -> Integer {
   claim result.value() == @value().numerator
@@ -145,85 +149,4 @@ fn Total.common_numerators(self, other: Total) -> (Integer, Integer) {
 
   if not @has_tail() and not other.has_tail() { return (@numerator(), other.numerator()) }
   (@numerator().shl(other.tail.places()), other.numerator().shl(@tail.places()))
-}
-
-// Returns -1, 0 or 1 as this total is less than, equal to or greater than the other, with no
-// rounding. Returns none if either is NaN.
-pub fn Total.compare(self, other: Total) -> Int? {
-  claim never panics
-  claim if @is_finite() and other.is_finite() { result == @value().compare(other.value()) }
-  claim (result is none) == (@kind == :nan or other.kind == :nan)
-
-  match (@kind, other.kind) {
-    (:nan, _) | (_, :nan) => none
-    (:finite, :finite) => {
-      (own, others) = @common_numerators(other)
-      own.compare(others)
-    }
-    (:infinity, :infinity) | (:negative_infinity, :negative_infinity) => 0
-    (:infinity, _) | (_, :negative_infinity) => 1
-    (:negative_infinity, _) | (_, :infinity) => -1
-  }
-}
-
-// Totals are equal if nothing can tell them apart. So unlike floats, two NaN totals are equal.
-Total is Equal {
-  fn equals(self, other: Total) -> Bool {
-    claim never panics
-    claim result
-      == (@kind == other.kind and (not @is_finite() or @value().is_same_as(other.value())))
-
-    @kind == other.kind and (@kind == :nan or @compare(other) == 0)
-  }
-}
-
-// A total prints with every digit, as in "-0x1f.8", or as "inf", "-inf" or "nan". Equal totals have
-// the same text, and JSON and the other formats write it too, so a total can be sent anywhere.
-pub Total is Shown, FromText {
-  misfit = "must be an exact total, such as -0x1f.8"
-
-  fn text(self) -> Text {
-    claim never panics
-    claim @is_written_as(result)
-    claim if @is_finite() { result == hexadecimal.format(@numerator(), @tail.places()) }
-
-    match @kind {
-      :finite => hexadecimal.format(@numerator(), @tail.places())
-      :infinity => "inf"
-      :negative_infinity => "-inf"
-      :nan => "nan"
-    }
-  }
-
-  fn read(text: Str) -> Total? { Total.parse(text) }
-}
-
-internal spec fn Total.is_written_as(self, text: [u8]) -> Bool {
-  match @kind {
-    :finite => meaning.units_of_text(text) is some(written) and written.is_same_as(@value())
-    :infinity => text == "inf"
-    :negative_infinity => text == "-inf"
-    :nan => text == "nan"
-  }
-}
-
-// Reads a total's text. Returns none for anything else, and never rounds. You have to know that the
-// text is all there, since one that's cut short can read as another total.
-pub fn Total.parse(text: Str) -> Total? {
-  claim never panics
-  claim (result is not none)
-    == (meaning.units_of_text(text) is not none or text == "inf" or text == "-inf" or text == "nan")
-  claim if result is some(total) { total.is_written_as(text) }
-
-  kind: Kind = match text {
-    "inf" => :infinity
-    "-inf" => :negative_infinity
-    "nan" => :nan
-    else => {
-      (numerator, places) = try hexadecimal.parse(text)
-      return Total.from_fraction(numerator, places)
-    }
-  }
-
-  Total { ..Total.new(), kind }
 }
