@@ -19,6 +19,108 @@ fn summary_after(changes: [Change]) -> Summary {
   summary
 }
 
+fn repeated(change: Change, times: u64) -> Summary {
+  var summary = Summary.new(), doubled = summary_after([change])
+  for bit in 0..64 {
+    if (times >> bit) & 1 == 1 { summary.merge(doubled) }
+    doubled.merge(doubled)
+  }
+
+  summary
+}
+
+// 1 and 3, each 2^64 times.
+fn doubled_64_times() -> Summary {
+  var summary = Summary.of([1.0, 3.0])
+  for _ in 0..64 { summary.merge(summary) }
+  summary
+}
+
+fn parsed(text: Str) -> Summary { Summary.parse(text) else panic("this test's text is valid") }
+
+data Report is Json, Bytes { summary: Summary }
+data RawReport is Json, Bytes { summary: Text }
+
+data Message is Json, Bytes { total: Total, summary: Summary }
+
+fn expect_to_read_back(summary: Summary) {
+  report = Report { summary }
+  expect Summary.parse("{summary}") == summary
+  expect json.try_decode<Report>(json.encode(report)) == report
+  expect bytes.try_decode<Report>(bytes.encode(report)) == report
+  expect bytes.try_decode<RawReport>(bytes.encode(report))?.summary == "{summary}"
+}
+
+// Bare text can't show that it was cut short, so README.md sends callers to these.
+fn expect_every_cut_to_be_refused(message: Message) {
+  (text, encoded) = (json.encode(message), bytes.encode(message))
+  expect json.try_decode<Message>(text) == message and bytes.try_decode<Message>(encoded) == message
+  for size in 0..text.size { expect json.try_decode<Message>(text[..size]) is none }
+  for size in 0..encoded.size { expect bytes.try_decode<Message>(encoded[..size]) is none }
+}
+
+// The sizes that README.md tells a reader to allow.
+const max_total_text = 1100
+const max_summary_text = 1700
+
+type Figure = mean | population_variance | sample_variance | population_deviation | sample_deviation
+
+const spreads = Figure.all.filter(figure => figure != :mean)
+
+fn Summary.figure(self, figure: Figure, direction: Round) -> F64 {
+  match figure {
+    :mean => @mean(direction)
+    :population_variance => @population_variance(direction)
+    :sample_variance => @sample_variance(direction)
+    :population_deviation => @population_deviation(direction)
+    :sample_deviation => @sample_deviation(direction)
+  }
+}
+
+type Outcome = bits(u64) | overflow(F64) | undefined(Undefined)
+
+fn Summary.outcome(self, figure: Figure, direction: Round = :half_even) -> Outcome {
+  x = @figure(figure, direction) catch e {
+    return match e {
+      Overflow(overflow) => :overflow(overflow.substitute)
+      Undefined(reason) => :undefined(reason)
+    }
+  }
+
+  :bits(x.bits())
+}
+
+fn float(x: F64) -> Outcome { :bits(x.bits()) }
+
+// Works a figure out from each value's distance to the mean, and so without a sum of squares.
+fn model_bits(added: [F64], removed: [F64], figure: Figure, direction: Round) -> u64? {
+  n = added.size - removed.size
+  divisor = if figure is :sample_variance | :sample_deviation { n - 1 } else { n }
+  if divisor < 1 {
+    fail if divisor == n { Undefined.count_below_one } else { :count_below_two }
+  }
+
+  weighted = added.map(x => (units_of(x), 1)) + removed.map(x => (units_of(x), -1))
+  var sum = Integer.from_int(0), squares = Integer.from_int(0)
+  for (x, weight) in weighted { sum = sum.add(x.mul_int(weight)) }
+  if figure == :mean { return quotient_bits(sum, Integer.from_int(n), direction) }
+
+  // Each distance is n times too large, which keeps it whole.
+  for (x, weight) in weighted {
+    squares = squares.add(x.mul_int(n).sub(sum).pow(2).mul_int(weight))
+  }
+
+  if squares.negative { fail Undefined.negative_variance }
+  denominator = Integer.from_int(n * n * divisor)
+  if figure is :population_variance | :sample_variance {
+    quotient_bits(squares, denominator.shl(2148), direction)
+  } else {
+    root_bits(squares, denominator, direction)
+  }
+}
+
+// Adding, removing and merging.
+
 test "a summary holds the count, the sum and the sum of squares" {
   var summary = Summary.of([1.0, 3.0])
   summary.add(-0.5)
@@ -100,13 +202,6 @@ test "changing a copy of its sum leaves a summary as it was" {
   expect "{summary}" == "2 0xb 0x5b"
 }
 
-// 1 and 3, each 2^64 times.
-fn doubled_64_times() -> Summary {
-  var summary = Summary.of([1.0, 3.0])
-  for _ in 0..64 { summary.merge(summary) }
-  summary
-}
-
 test "the count has no limit" {
   var summary = doubled_64_times()
   expect summary.count == Integer.from_int(1).shl(65) and summary.count.to_int() is none
@@ -114,7 +209,7 @@ test "the count has no limit" {
   expect summary == Summary.new()
 }
 
-fn parsed(text: Str) -> Summary { Summary.parse(text) else panic("this test's text is valid") }
+// Text, JSON and bytes.
 
 test "a summary's text is the same in every version" {
   (summary, text) = each(
@@ -144,29 +239,8 @@ test "any count is read with any two totals, and spare zeros aren't written" {
   expect "{parsed(text)}" == written
 }
 
-data Report is Json, Bytes { summary: Summary }
-data RawReport is Json, Bytes { summary: Text }
-
-fn expect_to_read_back(summary: Summary) {
-  report = Report { summary }
-  expect Summary.parse("{summary}") == summary
-  expect json.try_decode<Report>(json.encode(report)) == report
-  expect bytes.try_decode<Report>(bytes.encode(report)) == report
-  expect bytes.try_decode<RawReport>(bytes.encode(report))?.summary == "{summary}"
-}
-
 test "a summary can be sent as text, JSON or bytes" (changes: List<Change>) {
   expect_to_read_back(summary_after(changes))
-}
-
-data Message is Json, Bytes { total: Total, summary: Summary }
-
-// Bare text can't show that it was cut short, so README.md sends callers to these.
-fn expect_every_cut_to_be_refused(message: Message) {
-  (text, encoded) = (json.encode(message), bytes.encode(message))
-  expect json.try_decode<Message>(text) == message and bytes.try_decode<Message>(encoded) == message
-  for size in 0..text.size { expect json.try_decode<Message>(text[..size]) is none }
-  for size in 0..encoded.size { expect bytes.try_decode<Message>(encoded[..size]) is none }
 }
 
 test "a JSON or bytes record that's cut short is refused" {
@@ -244,61 +318,38 @@ test "spare zeros never change whether a summary is read, or its totals" (start:
   }
 }
 
-type Figure = mean | population_variance | sample_variance | population_deviation | sample_deviation
-
-const spreads = Figure.all.filter(figure => figure != :mean)
-
-fn Summary.figure(self, figure: Figure, direction: Round) -> F64 {
-  match figure {
-    :mean => @mean(direction)
-    :population_variance => @population_variance(direction)
-    :sample_variance => @sample_variance(direction)
-    :population_deviation => @population_deviation(direction)
-    :sample_deviation => @sample_deviation(direction)
-  }
+test "a summary of the largest and smallest floats fits the size limit" {
+  text = "{Summary.of([F64.max_value(), 5e-324])}"
+  expect text.size == 1583
+  expect text.size <= max_summary_text
 }
 
-type Outcome = bits(u64) | overflow(F64) | undefined(Undefined)
-
-fn Summary.outcome(self, figure: Figure, direction: Round = :half_even) -> Outcome {
-  x = @figure(figure, direction) catch e {
-    return match e {
-      Overflow(overflow) => :overflow(overflow.substitute)
-      Undefined(reason) => :undefined(reason)
-    }
+test "any summary of under 2^64 additions and removals fits the size limits" (
+  runs: List<(Sample, Bool, u64)>,
+) {
+  var summary = Summary.new(), left = u64.max_value()
+  for (x, is_removal, wanted) in runs {
+    times = min(wanted, left)
+    summary.merge(repeated(if is_removal { :remove(x.float()) } else { :add(x.float()) }, times))
+    left -= times
   }
 
-  :bits(x.bits())
+  expect "{summary.sum}".size <= max_total_text
+    and "{summary.sum_of_squares}".size <= max_total_text
+  expect "{summary}".size <= max_summary_text
 }
 
-fn float(x: F64) -> Outcome { :bits(x.bits()) }
-
-// Works a figure out from each value's distance to the mean, and so without a sum of squares.
-fn model_bits(added: [F64], removed: [F64], figure: Figure, direction: Round) -> u64? {
-  n = added.size - removed.size
-  divisor = if figure is :sample_variance | :sample_deviation { n - 1 } else { n }
-  if divisor < 1 {
-    fail if divisor == n { Undefined.count_below_one } else { :count_below_two }
-  }
-
-  weighted = added.map(x => (units_of(x), 1)) + removed.map(x => (units_of(x), -1))
-  var sum = Integer.from_int(0), squares = Integer.from_int(0)
-  for (x, weight) in weighted { sum = sum.add(x.mul_int(weight)) }
-  if figure == :mean { return quotient_bits(sum, Integer.from_int(n), direction) }
-
-  // Each distance is n times too large, which keeps it whole.
-  for (x, weight) in weighted {
-    squares = squares.add(x.mul_int(n).sub(sum).pow(2).mul_int(weight))
-  }
-
-  if squares.negative { fail Undefined.negative_variance }
-  denominator = Integer.from_int(n * n * divisor)
-  if figure is :population_variance | :sample_variance {
-    quotient_bits(squares, denominator.shl(2148), direction)
-  } else {
-    root_bits(squares, denominator, direction)
-  }
+// Each of its parts has a minus sign, and as many digits as it can at both ends. No total of that
+// many products is longer than its sum of squares.
+test "the longest summary fits the size limits" {
+  var summary = Summary.new()
+  summary.subtract_summary(repeated(:add(F64.max_value()), u64.max_value() - 1))
+  summary.subtract_summary(Summary.of([5e-324]))
+  expect "{summary.sum_of_squares}".size == 1069 <= max_total_text
+  expect "{summary}".size == 1637 <= max_summary_text
 }
+
+// The five figures.
 
 test "each figure is what the model says" (
   a: List<Sample>,
@@ -421,49 +472,4 @@ test "by default a figure rounds to the nearest float, and a tie to the even one
   expect parsed("2 0x0 0x{plain}").sample_variance() == nearest
   expect parsed("1 0x0 0x{squared}").population_deviation() == nearest
   expect parsed("2 0x0 0x{squared}").sample_deviation() == nearest
-}
-
-// The sizes that README.md tells a reader to allow.
-const max_total_text = 1100
-const max_summary_text = 1700
-
-test "a summary of the largest and smallest floats fits the size limit" {
-  text = "{Summary.of([F64.max_value(), 5e-324])}"
-  expect text.size == 1583
-  expect text.size <= max_summary_text
-}
-
-fn repeated(change: Change, times: u64) -> Summary {
-  var summary = Summary.new(), doubled = summary_after([change])
-  for bit in 0..64 {
-    if (times >> bit) & 1 == 1 { summary.merge(doubled) }
-    doubled.merge(doubled)
-  }
-
-  summary
-}
-
-test "any summary of under 2^64 additions and removals fits the size limits" (
-  runs: List<(Sample, Bool, u64)>,
-) {
-  var summary = Summary.new(), left = u64.max_value()
-  for (x, is_removal, wanted) in runs {
-    times = min(wanted, left)
-    summary.merge(repeated(if is_removal { :remove(x.float()) } else { :add(x.float()) }, times))
-    left -= times
-  }
-
-  expect "{summary.sum}".size <= max_total_text
-    and "{summary.sum_of_squares}".size <= max_total_text
-  expect "{summary}".size <= max_summary_text
-}
-
-// Each of its parts has a minus sign, and as many digits as it can at both ends. No total of that
-// many products is longer than its sum of squares.
-test "the longest summary fits the size limits" {
-  var summary = Summary.new()
-  summary.subtract_summary(repeated(:add(F64.max_value()), u64.max_value() - 1))
-  summary.subtract_summary(Summary.of([5e-324]))
-  expect "{summary.sum_of_squares}".size == 1069 <= max_total_text
-  expect "{summary}".size == 1637 <= max_summary_text
 }
