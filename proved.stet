@@ -1,6 +1,6 @@
 // Laws about several calls. This file is only here for its proofs, and users can't import it.
 
-part proved_multiples, proved_shortening, proved_summaries, proved_tails
+part proved_multiples, proved_rounding, proved_shortening, proved_summaries, proved_tails
 
 import big
 import ./exactsum { DigitCount, Summary, Total }
@@ -171,31 +171,6 @@ pub fn subtracting_restores(total: Total, x: F64, a: F64, b: F64) -> Bool {
   changed == total
 }
 
-fn rounded_bits(total: Total, direction: Round) -> u64? {
-  (total.round(direction) catch _ { return none }).bits()
-}
-
-pub proof fn equal_totals_give_the_same_bits(left: Total, right: Total, direction: Round) {
-  require left == right
-
-  claim rounded_bits(left, direction) == rounded_bits(right, direction)
-
-  if left.is_finite() { exactsum.equal_values_have_equal_parts(left, right) }
-}
-
-// The claims on `sum` and `dot` hold in any direction, so they don't say which is the default.
-pub proof fn lists_round_to_nearest_by_default(left: [F64], right: [F64]) {
-  require left.size == right.size
-
-  claim if exactsum.sum(left) returns x and x.is_finite() {
-    rounds_to(meaning.units_of_sum(left), :half_even, x)
-  }
-
-  claim if exactsum.dot(left, right) returns x and x.is_finite() {
-    rounds_to(meaning.units_of_dot(left, right), :half_even, x)
-  }
-}
-
 pub fn text_reads_back(total: Total) -> Bool {
   claim result
 
@@ -239,52 +214,4 @@ pub proof fn equal_totals_have_the_same_text(left: Total, right: Total) {
   claim left.text() == right.text()
 
   exactsum.text_only_depends_on_value(left, right)
-}
-
-// The rest are about harm that rounding must never do, and don't rely on how it's defined.
-
-pub proof fn bounds_hold(total: Total) {
-  require total.is_finite()
-
-  claim if total.round(:floor) returns low { exactly(units_of(low)).compare(total.value()) <= 0 }
-  claim if total.round(:ceiling) returns high {
-    exactly(units_of(high)).compare(total.value()) >= 0
-  }
-
-  if total.round(:floor) returns low { floats_compare_alike(total, low) }
-  if total.round(:ceiling) returns high { floats_compare_alike(total, high) }
-}
-
-pub proof fn no_float_is_nearer(total: Total, other: F64) {
-  require total.is_finite(), other.is_finite()
-
-  claim if total.round() returns nearest { distance(total, nearest) <= distance(total, other) }
-
-  if total.round() returns nearest {
-    nearness_is_alike(total, nearest, other)
-    (chosen, rival) = (meaning.size_bits(nearest), meaning.size_bits(other))
-    if rival < chosen { rounding.floats_are_in_order(rival, chosen - 1) }
-    if rival > chosen { rounding.floats_are_in_order(chosen + 1, rival) }
-    if chosen > 0 { rounding.floats_are_in_order(chosen - 1, chosen) }
-    rounding.floats_are_in_order(chosen, chosen + 1)
-  }
-}
-
-// This is the distance times the total's denominator.
-spec fn distance(total: Total, x: F64) -> Int {
-  gap = total.value().plus(exactly(-units_of(x))).numerator
-  max(gap, -gap)
-}
-
-pub proof fn a_total_in_range_never_overflows(total: Total, bound: F64, direction: Round) {
-  require bound.is_finite(), total.value().compare(exactly(units_of(bound))) <= 0
-  require total.value().compare(exactly(-units_of(bound))) >= 0
-
-  claim rounded_bits(total, direction) is not none
-
-  floats_compare_alike(total, bound)
-  floats_compare_alike(total, -bound)
-  prove units_of(-bound) == -units_of(bound)
-  rounding.floats_are_in_order(meaning.size_bits(bound), meaning.infinity_bits - 1)
-  rounding.next_float_is_larger(meaning.infinity_bits - 1)
 }

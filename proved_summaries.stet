@@ -1,4 +1,4 @@
-// Laws about summaries, quotients and roots.
+// Laws about summaries.
 
 part of proved
 
@@ -168,7 +168,8 @@ pub proof fn equal_summaries_have_the_same_text(left: Summary, right: Summary) {
   exactsum.text_only_depends_on_value(left.sum, right.sum)
 }
 
-// The figures' claims only depend on the answer, so they give the same bits if rounding is unique.
+// The figures' claims only depend on the answer, and `a_number_has_one_rounding` shows that
+// one answer gives the same bits.
 pub proof fn equal_summaries_have_the_same_figures(left: Summary, right: Summary, is_sample: Bool) {
   require left == right
 
@@ -176,73 +177,6 @@ pub proof fn equal_summaries_have_the_same_figures(left: Summary, right: Summary
   claim a.mean() == b.mean()
   claim a.variance(is_sample) == b.variance(is_sample)
     and a.deviation(is_sample) == b.deviation(is_sample)
-}
-
-proof fn reaching_is_in_order(number: meaning.Real, direction: Round, low: Int, high: Int) {
-  require number.denominator > 0, 0 <= low <= high, number.reaches(direction, high)
-
-  claim number.reaches(direction, low)
-
-  if 0 < low < high {
-    (inner, outer) = (meaning.units_of_bits(low - 1), meaning.units_of_bits(low))
-    (far_inner, far_outer) = (meaning.units_of_bits(high - 1), meaning.units_of_bits(high))
-    rounding.next_float_is_larger(high - 1)
-    rounding.floats_are_in_order(low, high - 1)
-    ratios.excess_falls(number, 2 * inner, 2 * far_inner)
-    ratios.excess_falls(number, 2 * outer, 2 * far_outer)
-  }
-}
-
-pub proof fn a_number_has_one_rounding(number: meaning.Real, direction: Round, x: F64, y: F64) {
-  require number.denominator > 0, number.rounds_to(direction, x)
-
-  claim if number.rounds_to(direction, y) { x.bits() == y.bits() }
-  claim not number.overflows_to(direction, y)
-
-  (own, other) = (meaning.size_bits(x), meaning.size_bits(y))
-  if number.reaches(direction, meaning.infinity_bits) {
-    reaching_is_in_order(number, direction, own + 1, meaning.infinity_bits)
-  }
-}
-
-// This ties the rounding of quotients to that of totals, whose own laws are about harm.
-pub proof fn whole_numbers_round_as_totals_do(units: Int, direction: Round, x: F64) {
-  claim meaning.ratio(units, 1).rounds_to(direction, x) == rounds_to(units, direction, x)
-}
-
-pub proof fn bounds_enclose_the_mean(values: Summary) {
-  require values.sum.is_finite()
-
-  spec (count, sum) = (values.count.value(), values.sum.units())
-  claim if values.mean(:floor) returns low { units_of(low) * count <= sum }
-  claim if values.mean(:ceiling) returns high { units_of(high) * count >= sum }
-}
-
-// A float's steps times its steps are its square, in units.
-pub proof fn bounds_enclose_the_root(total: Total) {
-  require total.is_finite()
-
-  claim if total.sqrt(:floor) returns low {
-    exactly(steps_of(low) * steps_of(low)).compare(total.value()) <= 0
-  }
-
-  claim if total.sqrt(:ceiling) returns high {
-    exactly(steps_of(high) * steps_of(high)).compare(total.value()) >= 0
-  }
-
-  if total.sqrt(:floor) returns low { square_in_units(total.value(), meaning.size_bits(low)) }
-  if total.sqrt(:ceiling) returns high { square_in_units(total.value(), meaning.size_bits(high)) }
-}
-
-proof fn square_in_units(value: Fraction, bits: Int) {
-  require value.numerator >= 0, bits >= 0
-
-  spec steps = meaning.steps_of_bits(bits)
-  claim meaning.root(value.numerator * big.power(2, 2148), value.denominator)
-      .excess(2 * meaning.units_of_bits(bits))
-    == 4 * (value.numerator - steps * steps * value.denominator) * big.power(2, 2148)
-
-  big.exponents_add(2, 1074, 1074)
 }
 
 // Values that were really added can't have a negative variance, so their spread is never refused.
