@@ -15,7 +15,7 @@ part total/round
 part total/to_floats
 part total/compare
 part total/text
-part proofs/exactsum
+part proofs/exactsum, proofs/stand_in, proofs/to_floats
 
 import big { Integer, Nat, power }
 import ./accumulator { Accumulator, piece_bits }
@@ -24,8 +24,9 @@ import ./failures
 import ./floats { Kind, binary_point, parts_of, smallest_float_position }
 import ./hexadecimal
 import ./meaning {
-  are_leading_floats, exactly, is_negligible, kind_of, kind_of_dot, kind_of_product, kind_of_terms,
-  units_of_dot, overflows, rounds_to, steps_of, substitute_for, underflows, units_of_sum,
+  answer_of, are_leading_floats, as_real, exactly, is_negligible, kind_of, kind_of_dot,
+  kind_of_product, kind_of_terms, overflows, rest_of, rounds_to, steps_of, underflows, units_of_dot,
+  units_of_sum,
 }
 import ./narrow
 import ./proofs/lists
@@ -43,14 +44,11 @@ pub type Summary = summary.Summary
 
 // Returns the sum of the terms, rounded once.
 pub fn sum(terms: [F64], direction: Round = :half_even) -> F64 fails Overflow {
-  spec kind = kind_of_terms(terms)
+  spec answer = answer_of(kind_of_terms(terms), exactly(units_of_sum(terms)))
   claim never panics
-  claim fails == (kind == :finite and overflows(units_of_sum(terms), direction))
-  claim if succeeds { kind_of(result) == kind }
-  claim if succeeds and kind == :finite { rounds_to(units_of_sum(terms), direction, result) }
-  claim if fails Overflow { substitute } {
-    identical(substitute, substitute_for(units_of_sum(terms), direction))
-  }
+  claim fails == answer.overflows(direction)
+  claim if succeeds { answer.rounds_to(direction, result) }
+  claim if fails Overflow { substitute } { answer.overflows_to(direction, substitute) }
 
   Total.of(terms).round(direction)
 }
@@ -59,14 +57,11 @@ pub fn sum(terms: [F64], direction: Round = :half_even) -> F64 fails Overflow {
 pub fn dot(left: [F64], right: [F64], direction: Round = :half_even) -> F64 fails Overflow {
   require left.size == right.size
 
-  spec kind = kind_of_dot(left, right)
+  spec answer = answer_of(kind_of_dot(left, right), exactly(units_of_dot(left, right)))
   claim never panics
-  claim fails == (kind == :finite and overflows(units_of_dot(left, right), direction))
-  claim if succeeds { kind_of(result) == kind }
-  claim if succeeds and kind == :finite { rounds_to(units_of_dot(left, right), direction, result) }
-  claim if fails Overflow { substitute } {
-    identical(substitute, substitute_for(units_of_dot(left, right), direction))
-  }
+  claim fails == answer.overflows(direction)
+  claim if succeeds { answer.rounds_to(direction, result) }
+  claim if fails Overflow { substitute } { answer.overflows_to(direction, substitute) }
 
   var total = Total.new()
   total.add_dot(left, right)
@@ -89,12 +84,6 @@ pub spec fn Total.value(self) -> Fraction { exactly(@units()).plus(@tail.value()
 
 // That value rounded down, which only changes it if it has digits below one unit.
 pub spec fn Total.units(self) -> Int { @whole_units.value() }
-
-// A whole number of units that rounds to the same floats as the exact value, as proved_tails.stet
-// shows. Its last bit is set if any digits were dropped.
-internal spec fn Total.rounding_units(self) -> Int {
-  if @has_tail() and @units() % 2 == 0 { @units() + 1 } else { @units() }
-}
 
 // Whether a total is finite, and if it isn't, which infinity or NaN it is.
 internal spec fn Total.which_kind(self) -> Kind { @kind }

@@ -136,6 +136,8 @@ pub spec fn root(numerator: Int, denominator: Int) -> Real {
   Real { numerator, denominator, is_root: true }
 }
 
+pub spec fn as_real(value: Fraction) -> Real { ratio(value.numerator, value.denominator) }
+
 // Returns a number that has the sign of this one's size minus `halves` half units. The denominator
 // has to be positive.
 pub spec fn Real.excess(self, halves: Int) -> Int {
@@ -171,13 +173,14 @@ pub spec fn Real.rounds_to(self, direction: Round, x: F64) -> Bool {
     and not @reaches(direction, size_bits(x) + 1)
 }
 
+pub spec fn Real.overflows(self, direction: Round) -> Bool { @reaches(direction, infinity_bits) }
+
 pub spec fn Real.overflows_to(self, direction: Round, substitute: F64) -> Bool {
-  @reaches(direction, infinity_bits)
-    and identical(substitute, substitute_for(@numerator, direction))
+  @overflows(direction) and identical(substitute, substitute_for(@numerator, direction))
 }
 
-// What a quotient, a root or a summary's figure should be. A call can end in three ways, and no
-// answer allows more than one of them.
+// What a total, a quotient, a root or a summary's figure is before it's rounded. A call can end in
+// three ways, and no answer allows more than one of them.
 pub spec type Answer = number(Real) | not_finite(Kind) | undefined(Undefined)
 
 pub spec fn Answer.rounds_to(self, direction: Round, x: F64) -> Bool {
@@ -188,6 +191,10 @@ pub spec fn Answer.rounds_to(self, direction: Round, x: F64) -> Bool {
   }
 }
 
+pub spec fn Answer.overflows(self, direction: Round) -> Bool {
+  self is :number(exact) and exact.overflows(direction)
+}
+
 pub spec fn Answer.overflows_to(self, direction: Round, substitute: F64) -> Bool {
   self is :number(exact) and exact.overflows_to(direction, substitute)
 }
@@ -196,7 +203,11 @@ pub spec fn Answer.is_undefined_by(self, reason: Undefined) -> Bool {
   self is :undefined(expected) and expected == reason
 }
 
-// A total's value only counts if its kind is `:finite`.
+// Here and below, a total's value only counts if its kind is `:finite`.
+pub spec fn answer_of(kind: Kind, value: Fraction) -> Answer {
+  if kind == :finite { :number(as_real(value)) } else { :not_finite(kind) }
+}
+
 pub spec fn quotient_of(
   kind: Kind,
   value: Fraction,
@@ -340,16 +351,23 @@ pub spec fn kind_of_dot(left: [F64], right: [F64]) -> Kind {
   kind_of_sum([kind_of_dot(left[..last], right[..last]), kind_of_product(left[last], right[last])])
 }
 
-// Whether a number of units has digits below 2^-1074.
-pub spec fn underflows(units: Int) -> Bool { max(units, -units) % power(2, 1074) != 0 }
+// Whether a value has digits below 2^-1074.
+pub spec fn underflows(value: Fraction) -> Bool {
+  max(value.numerator, -value.numerator) % (power(2, 1074) * value.denominator) != 0
+}
 
-// Whether the nearest float to a number of units is zero.
-pub spec fn is_negligible(units: Int) -> Bool { 2 * max(units, -units) <= power(2, 1074) }
+// Whether the nearest float to a value is zero.
+pub spec fn is_negligible(value: Fraction) -> Bool { as_real(value).excess(power(2, 1074)) <= 0 }
 
-// Whether each float is the nearest to what those before it leave of a number, and isn't zero.
-pub spec fn are_leading_floats(floats: [F64], units: Int) -> Bool {
+// What's left of a value once the floats are taken from it.
+pub spec fn rest_of(value: Fraction, floats: [F64]) -> Fraction {
+  value.plus(exactly(-units_of_sum(floats)))
+}
+
+// Whether each float is the nearest to what those before it leave of a value, and isn't zero.
+pub spec fn are_leading_floats(floats: [F64], value: Fraction) -> Bool {
   every i, x in floats {
-    size_bits(x) != 0 and rounds_to(units - units_of_sum(floats[..i]), :half_even, x)
+    size_bits(x) != 0 and as_real(rest_of(value, floats[..i])).rounds_to(:half_even, x)
   }
 }
 

@@ -1,6 +1,6 @@
 // Laws about several calls. This file is only here for its proofs, and users can't import it.
 
-part proved_multiples, proved_rounding, proved_shortening, proved_summaries, proved_tails
+part proved_multiples, proved_rounding, proved_shortening, proved_summaries
 
 import big
 import ./exactsum { DigitCount, Summary, Total }

@@ -68,30 +68,64 @@ pub proof fn bounds_hold(total: Total) {
   claim if total.round(:ceiling) returns high {
     exactly(units_of(high)).compare(total.value()) >= 0
   }
-
-  if total.round(:floor) returns low { floats_compare_alike(total, low) }
-  if total.round(:ceiling) returns high { floats_compare_alike(total, high) }
 }
 
 pub proof fn no_float_is_nearer(total: Total, other: F64) {
   require total.is_finite(), other.is_finite()
 
-  claim if total.round() returns nearest { distance(total, nearest) <= distance(total, other) }
+  spec value = total.value()
+  claim if total.round() returns nearest { distance(value, nearest) <= distance(value, other) }
 
-  if total.round() returns nearest {
-    nearness_is_alike(total, nearest, other)
-    (chosen, rival) = (meaning.size_bits(nearest), meaning.size_bits(other))
-    if rival < chosen { rounding.floats_are_in_order(rival, chosen - 1) }
-    if rival > chosen { rounding.floats_are_in_order(chosen + 1, rival) }
-    if chosen > 0 { rounding.floats_are_in_order(chosen - 1, chosen) }
-    rounding.floats_are_in_order(chosen, chosen + 1)
-  }
+  if total.round() returns nearest { the_nearest_is_no_farther(value, nearest, other) }
 }
 
-// This is the distance times the total's denominator.
-spec fn distance(total: Total, x: F64) -> Int {
-  gap = total.value().plus(exactly(-units_of(x))).numerator
+// This is the distance times the value's denominator.
+spec fn distance(value: Fraction, x: F64) -> Int {
+  gap = value.plus(exactly(-units_of(x))).numerator
   max(gap, -gap)
+}
+
+// A float's size times the value's denominator, which can be compared with its numerator.
+spec fn scaled_size(value: Fraction, bits: Int) -> Int {
+  meaning.units_of_bits(bits) * value.denominator
+}
+
+proof fn scaled_sizes_are_in_order(value: Fraction, low: Int, high: Int) {
+  require value.denominator > 0, 0 <= low <= high
+
+  claim scaled_size(value, low) <= scaled_size(value, high)
+
+  rounding.floats_are_in_order(low, high)
+}
+
+proof fn distance_between_sizes(value: Fraction, x: F64) {
+  require value.denominator > 0
+
+  spec gap = max(value.numerator, -value.numerator) - scaled_size(value, meaning.size_bits(x))
+  claim distance(value, x) >= max(gap, -gap)
+  claim if meaning.has_minus(x) == (value.numerator < 0) { distance(value, x) == max(gap, -gap) }
+}
+
+proof fn the_nearest_is_no_farther(value: Fraction, nearest: F64, other: F64) {
+  require value.denominator > 0, meaning.as_real(value).rounds_to(:half_even, nearest)
+
+  claim distance(value, nearest) <= distance(value, other)
+
+  distance_between_sizes(value, nearest)
+  distance_between_sizes(value, other)
+  size = max(value.numerator, -value.numerator)
+  (chosen, rival) = (meaning.size_bits(nearest), meaning.size_bits(other))
+
+  // The value is between the midpoints on either side of the chosen float.
+  if rival < chosen {
+    prove 2 * size >= scaled_size(value, chosen - 1) + scaled_size(value, chosen)
+    scaled_sizes_are_in_order(value, rival, chosen - 1)
+    scaled_sizes_are_in_order(value, chosen - 1, chosen)
+  } else if rival > chosen {
+    prove 2 * size <= scaled_size(value, chosen) + scaled_size(value, chosen + 1)
+    scaled_sizes_are_in_order(value, chosen, chosen + 1)
+    scaled_sizes_are_in_order(value, chosen + 1, rival)
+  }
 }
 
 pub proof fn a_total_in_range_never_overflows(total: Total, bound: F64, direction: Round) {
@@ -100,11 +134,10 @@ pub proof fn a_total_in_range_never_overflows(total: Total, bound: F64, directio
 
   claim rounded_bits(total, direction) is not none
 
-  floats_compare_alike(total, bound)
-  floats_compare_alike(total, -bound)
-  prove units_of(-bound) == -units_of(bound)
-  rounding.floats_are_in_order(meaning.size_bits(bound), meaning.infinity_bits - 1)
-  rounding.next_float_is_larger(meaning.infinity_bits - 1)
+  (value, last) = (total.value(), meaning.infinity_bits - 1)
+  scaled_sizes_are_in_order(value, meaning.size_bits(bound), last)
+  rounding.next_float_is_larger(last)
+  prove scaled_size(value, last) < scaled_size(value, last + 1)
 }
 
 pub proof fn bounds_enclose_the_mean(values: Summary) {

@@ -26,8 +26,8 @@ pub fn round_quotient(numerator: Integer, denominator: Nat, direction: Round) ->
   place = max(numerator.magnitude.bit_length() - denominator.bit_length() - min_digits, 1)
   proof quotient_size(numerator.magnitude.value(), denominator.value(), place, min_digits)
   (digits, is_exact) = divide(numerator.magnitude, denominator, place)
-  size = stand_in(digits, is_exact, place)
-  proof stand_in_rounds_alike(exact, digits, is_exact, place, size.value(), direction)
+  size = with_sticky_digit(digits, is_exact, place)
+  proof sticky_digit_rounds_alike(exact, digits, is_exact, place, size.value(), direction)
   rounding.to_float(Integer.from_sign_and_magnitude(numerator.negative, size), direction)
 }
 
@@ -45,10 +45,10 @@ pub fn round_root(numerator: Nat, denominator: Nat, direction: Round) -> F64 fai
   (square, divides_evenly) = divide(numerator, denominator, 2 * place)
   digits = whole_root(square)
   is_exact = divides_evenly and digits * digits == square
-  size = stand_in(digits, is_exact, place)
+  size = with_sticky_digit(digits, is_exact, place)
   proof big.exponents_add(2, place, place)
   proof digits_of_root(exact, square, divides_evenly, digits, power(2, place))
-  proof stand_in_rounds_alike(exact, digits, is_exact, place, size.value(), direction)
+  proof sticky_digit_rounds_alike(exact, digits, is_exact, place, size.value(), direction)
   rounding.to_float(size.to_integer(), direction)
 }
 
@@ -85,8 +85,8 @@ fn divide(numerator: Nat, denominator: Nat, place: Size) -> (i128, Bool) {
 }
 
 // Returns a whole number of units that rounds as the exact number does. It has the same digits from
-// `place` up, and below them a single one stands for any that were dropped.
-fn stand_in(digits: i128, is_exact: Bool, place: Size) -> Nat {
+// `place` up, and below them a "sticky" digit, which is 1 if any were dropped.
+fn with_sticky_digit(digits: i128, is_exact: Bool, place: Size) -> Nat {
   proved require 0 <= digits < 1 << 63, place > 0
 
   claim result.value() == (2 * digits + Int(not is_exact)) * power(2, place - 1)

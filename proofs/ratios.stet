@@ -63,7 +63,7 @@ proof fn no_mark_is_inside(count: Int, scale: Int, digits: Int, place: Int) {
   }
 }
 
-proof fn stand_in_compares_alike(
+proof fn sticky_digit_compares_alike(
   number: Real,
   digits: Int,
   is_exact: Bool,
@@ -88,7 +88,7 @@ proof fn stand_in_compares_alike(
   if mark > high { excess_falls(number, high, mark) }
 }
 
-proof fn stand_in_rounds_alike(
+proof fn sticky_digit_rounds_alike(
   number: Real,
   digits: Int,
   is_exact: Bool,
@@ -109,8 +109,8 @@ proof fn stand_in_rounds_alike(
     significand = bits - 1 - scale * (1 << 52)
     rounding.worth_of_fields(scale, significand)
     rounding.worth_of_fields(scale, significand + 1)
-    stand_in_compares_alike(number, digits, is_exact, place, size, 2 * significand, scale)
-    stand_in_compares_alike(number, digits, is_exact, place, size, 2 * significand + 1, scale)
-    stand_in_compares_alike(number, digits, is_exact, place, size, 2 * significand + 2, scale)
+    sticky_digit_compares_alike(number, digits, is_exact, place, size, 2 * significand, scale)
+    sticky_digit_compares_alike(number, digits, is_exact, place, size, 2 * significand + 1, scale)
+    sticky_digit_compares_alike(number, digits, is_exact, place, size, 2 * significand + 2, scale)
   }
 }

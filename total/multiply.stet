@@ -22,7 +22,6 @@ pub fn Total.multiply(edit self, factor: F64) {
     // The result isn't finite, so any float will do that has the total's sign, and is zero only if
     // the total is.
     rounded = @round(:up) catch overflow { overflow.substitute }
-    proof if @is_finite() { the_stand_in_has_its_sign(self) }
     @kind = Kind.of(rounded * factor)
   }
 }

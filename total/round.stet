@@ -7,14 +7,13 @@ part of exactsum
 //
 // It fails only if the total is finite and the rounded result is too large for a float.
 pub fn Total.round(self, direction: Round = :half_even) -> F64 fails Overflow {
+  spec answer = answer_of(@kind, @value())
   claim never panics
-  claim fails == (@is_finite() and overflows(@rounding_units(), direction))
-  claim if succeeds and @is_finite() { rounds_to(@rounding_units(), direction, result) }
-  claim if succeeds { kind_of(result) == @kind }
-  claim if fails Overflow { substitute } {
-    identical(substitute, substitute_for(@rounding_units(), direction))
-  }
+  claim fails == answer.overflows(direction)
+  claim if succeeds { answer.rounds_to(direction, result) }
+  claim if fails Overflow { substitute } { answer.overflows_to(direction, substitute) }
 
+  proof the_stand_in_rounds_alike(self, direction)
   match @kind {
     :finite => rounding.to_float(@stand_in(), direction)
     :infinity => F64.infinity()
@@ -23,9 +22,10 @@ pub fn Total.round(self, direction: Round = :half_even) -> F64 fails Overflow {
   }
 }
 
-// A unit is far below any float, so rounding only needs to know whether there's a tail.
+// Returns a whole number of units that rounds as the exact value does. A unit is far below any
+// float, so rounding only needs to know whether there's a tail, and setting the last bit says so.
 fn Total.stand_in(self) -> Integer {
-  claim result.value() == @rounding_units()
+  claim result.value() == stand_in_of(self)
 
   units = @whole_units.to_integer()
   if @has_tail() and not units.magnitude.is_odd() { units.add_int(1) } else { units }

@@ -10,17 +10,14 @@ pub const max_floats = 40
 // each of the others is the nearest float to what's left. Zero has none, and a total that isn't
 // finite has just its infinity or NaN.
 pub fn Total.to_floats(self) -> List<F64> fails Overflow | Underflow {
-  spec is_too_large = @is_finite() and overflows(@rounding_units(), :half_even)
+  spec answer = answer_of(@kind, @value())
   claim never panics
-  claim (fails Overflow { .. }) == is_too_large
-  claim if fails Overflow { substitute } {
-    identical(substitute, substitute_for(@rounding_units(), :half_even))
-  }
-
+  claim (fails Overflow { .. }) == answer.overflows(:half_even)
+  claim if fails Overflow { substitute } { answer.overflows_to(:half_even, substitute) }
   claim (fails Underflow {})
-    == (@is_finite() and not is_too_large and underflows(@rounding_units()))
+    == (@is_finite() and not answer.overflows(:half_even) and underflows(@value()))
   claim if succeeds and @is_finite() {
-    not @has_tail() and units_of_sum(result) == @units() and are_leading_floats(result, @units())
+    @value() == exactly(units_of_sum(result)) and are_leading_floats(result, @value())
   }
 
   claim if succeeds { result.size <= max_floats }
@@ -30,7 +27,7 @@ pub fn Total.to_floats(self) -> List<F64> fails Overflow | Underflow {
 
   var rest = copy self
   floats = rest.remove_floats(max_floats)
-  proof if @is_finite() { only_underflow_is_left(@rounding_units(), floats) }
+  proof if @is_finite() { only_underflow_is_left(self, floats) }
   if @is_finite() and not rest.stand_in().is_zero() { fail Underflow {} }
   floats
 }
@@ -38,16 +35,14 @@ pub fn Total.to_floats(self) -> List<F64> fails Overflow | Underflow {
 // Returns up to `count` of the floats that `to_floats` starts with, and drops the other digits,
 // including any that are too small for a float. A count of 2 gives a double-double.
 pub fn Total.leading_floats(self, count: Size) -> List<F64> fails Overflow {
+  spec answer = answer_of(@kind, @value())
   claim never panics
-  claim fails == (count > 0 and @is_finite() and overflows(@rounding_units(), :half_even))
-  claim if fails Overflow { substitute } {
-    identical(substitute, substitute_for(@rounding_units(), :half_even))
-  }
-
+  claim fails == (count > 0 and answer.overflows(:half_even))
+  claim if fails Overflow { substitute } { answer.overflows_to(:half_even, substitute) }
   claim if succeeds { result.size <= count }
   claim if succeeds and @is_finite() {
-    are_leading_floats(result, @rounding_units())
-      and (result.size == count or is_negligible(@rounding_units() - units_of_sum(result)))
+    are_leading_floats(result, @value())
+      and (result.size == count or is_negligible(rest_of(@value(), result)))
   }
 
   claim if count > 0 and not @is_finite() {
@@ -58,22 +53,21 @@ pub fn Total.leading_floats(self, count: Size) -> List<F64> fails Overflow {
   rest.remove_floats(count)
 }
 
+// Subtracts up to `count` leading floats from the total, and returns them.
 fn Total.remove_floats(edit self, count: Size) -> List<F64> fails Overflow {
-  spec start = (old self).rounding_units()
+  spec start = (old self).value()
   spec was_finite = (old self).is_finite()
+  spec answer = answer_of(old @kind, start)
   claim never panics
-  claim fails == (count > 0 and was_finite and overflows(start, :half_even))
-  claim if fails Overflow { substitute } {
-    identical(substitute, substitute_for(start, :half_even))
-  }
-
+  claim fails == (count > 0 and answer.overflows(:half_even))
+  claim if fails Overflow { substitute } { answer.overflows_to(:half_even, substitute) }
   claim if succeeds { result.size <= min(count, max_floats) }
   claim if succeeds and was_finite {
-    units_of_sum(result) + @rounding_units() == start and are_leading_floats(result, start)
+    @value() == rest_of(start, result) and are_leading_floats(result, start)
   }
 
   claim if succeeds and was_finite and (result.size < count or result.size == max_floats) {
-    is_negligible(@rounding_units())
+    is_negligible(@value())
   }
 
   claim if count > 0 and not was_finite {
@@ -83,17 +77,17 @@ fn Total.remove_floats(edit self, count: Size) -> List<F64> fails Overflow {
   var floats = List<F64>()
   for taken in 0..count {
     invariant floats.size == taken <= max_floats and @kind == old @kind
-    invariant units_of_sum(floats) + @rounding_units() == start
-      and are_leading_floats(floats, start)
+    invariant @value() == rest_of(start, floats) and are_leading_floats(floats, start)
 
     // What's left shrinks by 53 places with each float, which is why `max_floats` are enough.
     invariant if taken > 0 {
-      was_finite and not overflows(start, :half_even) and fits_after(taken, @rounding_units())
+      was_finite and not answer.overflows(:half_even) and fits_after(taken, stand_in_of(self))
     }
 
-    proof if taken > 0 { the_rest_never_overflows(taken, @rounding_units()) }
+    proof the_stand_in_rounds_alike(self, :half_even)
+    proof if taken > 0 { the_rest_never_overflows(taken, stand_in_of(self)) }
     nearest = @round()
-    proof if was_finite { the_rest_shrinks(taken, @rounding_units(), nearest) }
+    proof if was_finite { the_rest_shrinks(taken, stand_in_of(self), nearest) }
     if nearest == 0.0 { break }
     floats.push(nearest)
     if not @is_finite() { break }
@@ -101,5 +95,6 @@ fn Total.remove_floats(edit self, count: Size) -> List<F64> fails Overflow {
     @subtract(nearest)
   }
 
+  proof the_stand_in_rounds_alike(self, :half_even)
   floats
 }
