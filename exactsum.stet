@@ -25,8 +25,7 @@ import ./floats { Kind, binary_point, parts_of, smallest_float_position }
 import ./hexadecimal
 import ./meaning {
   answer_of, are_leading_floats, as_real, exactly, is_negligible, kind_of, kind_of_dot,
-  kind_of_product, kind_of_terms, overflows, rest_of, rounds_to, steps_of, underflows, units_of_dot,
-  units_of_sum,
+  kind_of_product, kind_of_terms, ratio, rest_of, steps_of, underflows, units_of_dot, units_of_sum,
 }
 import ./narrow
 import ./proofs/lists

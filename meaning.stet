@@ -49,40 +49,6 @@ pub spec fn kind_of_sum(kinds: [Kind]) -> Kind {
   if kinds.has(:negative_infinity) { :negative_infinity } else { :finite }
 }
 
-// Whether a number of units rounds to a float whose size is at least that of these bits.
-pub spec fn reaches(units: Int, direction: Round, bits: Int) -> Bool {
-  if bits <= 0 { return true }
-  size = max(units, -units)
-  (inner, outer) = (units_of_bits(bits - 1), units_of_bits(bits))
-  match direction {
-    :up => size > inner
-    :down => size >= outer
-    :ceiling => if units < 0 { size >= outer } else { size > inner }
-    :floor => if units < 0 { size > inner } else { size >= outer }
-    :half_up => 2 * size >= inner + outer
-    :half_down => 2 * size > inner + outer
-    :half_even => 2 * size > inner + outer or 2 * size == inner + outer and bits % 2 == 0
-  }
-}
-
-pub spec fn overflows(units: Int, direction: Round) -> Bool {
-  reaches(units, direction, infinity_bits)
-}
-
-// What IEEE 754 gives in place of a number that overflows.
-pub spec fn substitute_for(units: Int, direction: Round) -> F64 {
-  is_toward_zero = direction == :down or direction == if units < 0 { Round.ceiling } else { :floor }
-  size = if is_toward_zero { F64.max_value() } else { F64.infinity() }
-  if units < 0 { -size } else { size }
-}
-
-pub spec fn rounds_to(units: Int, direction: Round, x: F64) -> Bool {
-  size_bits(x) < infinity_bits
-    and has_minus(x) == (units < 0)
-    and reaches(units, direction, size_bits(x))
-    and not reaches(units, direction, size_bits(x) + 1)
-}
-
 // What a finite total is worth, in units. The denominator has to be positive.
 pub spec data Fraction { numerator: Int, denominator: Int }
 
@@ -124,8 +90,7 @@ pub spec fn Fraction.compare(self, other: Fraction) -> Int {
   if @numerator * other.denominator < other.numerator * @denominator { -1 } else { 1 }
 }
 
-// A number of units that needn't be whole: a numerator over a denominator, or the square root of
-// that.
+// A number of units to be rounded: a numerator over a denominator, or the square root of that.
 pub spec data Real { numerator: Int, denominator: Int, is_root: Bool }
 
 pub spec fn ratio(numerator: Int, denominator: Int) -> Real {
@@ -149,7 +114,8 @@ pub spec fn Real.excess(self, halves: Int) -> Int {
   }
 }
 
-// This is `reaches`, for a number that needn't be whole.
+// Whether the number rounds to a float whose size is at least that of these bits. This is the one
+// definition of rounding, which every call's claims go by.
 pub spec fn Real.reaches(self, direction: Round, bits: Int) -> Bool {
   if bits <= 0 { return true }
   (inner, outer) = (units_of_bits(bits - 1), units_of_bits(bits))
@@ -175,8 +141,13 @@ pub spec fn Real.rounds_to(self, direction: Round, x: F64) -> Bool {
 
 pub spec fn Real.overflows(self, direction: Round) -> Bool { @reaches(direction, infinity_bits) }
 
+// The same, with the float that IEEE 754 gives in the number's place.
 pub spec fn Real.overflows_to(self, direction: Round, substitute: F64) -> Bool {
-  @overflows(direction) and identical(substitute, substitute_for(@numerator, direction))
+  is_negative = @numerator < 0
+  is_toward_zero = direction == :down
+    or direction == if is_negative { Round.ceiling } else { :floor }
+  size = if is_toward_zero { F64.max_value() } else { F64.infinity() }
+  @overflows(direction) and identical(substitute, if is_negative { -size } else { size })
 }
 
 // What a total, a quotient, a root or a summary's figure is before it's rounded. A call can end in
@@ -232,7 +203,7 @@ pub spec fn quotient_of(
   :number(if divisor > 0 { ratio(scaled, divisor) } else { ratio(-scaled, -divisor) })
 }
 
-// The kind of a total times a factor. The value only counts if the total's kind is `:finite`.
+// The kind of a total times a factor.
 pub spec fn kind_of_multiple(kind: Kind, value: Fraction, factor: F64) -> Kind {
   if kind == :finite and kind_of(factor) == :finite { return :finite }
   if kind == :nan or kind_of(factor) == :nan { return :nan }

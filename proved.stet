@@ -7,7 +7,7 @@ import ./exactsum { DigitCount, Summary, Total }
 import ./floats { Kind }
 import ./hexadecimal
 import ./meaning {
-  Fraction, exactly, kind_of, kind_of_product, kind_of_sum, rounds_to, steps_of, units_of,
+  Fraction, as_real, exactly, kind_of, kind_of_product, kind_of_sum, steps_of, units_of,
 }
 import ./proofs/fractions
 import ./proofs/lists

@@ -1,4 +1,8 @@
-// Laws about rounding totals, quotients, roots and figures.
+// What rounding promises, for totals, quotients, roots and figures alike.
+//
+// Each call that returns a rounded float makes the same claim, about a `meaning.Answer` that says
+// what its exact value is. If it succeeds, the answer `rounds_to` the result, and if it fails with
+// `Overflow`, the answer `overflows_to` the substitute. These laws follow from those claims.
 
 part of proved
 
@@ -24,14 +28,9 @@ pub proof fn a_number_has_one_rounding(number: meaning.Real, direction: Round, x
   claim not number.overflows_to(direction, y)
 
   (own, other) = (meaning.size_bits(x), meaning.size_bits(y))
-  if number.reaches(direction, meaning.infinity_bits) {
+  if number.overflows(direction) {
     reaching_is_in_order(number, direction, own + 1, meaning.infinity_bits)
   }
-}
-
-// This ties the rounding of quotients to that of totals, whose own laws are about harm.
-pub proof fn whole_numbers_round_as_totals_do(units: Int, direction: Round, x: F64) {
-  claim meaning.ratio(units, 1).rounds_to(direction, x) == rounds_to(units, direction, x)
 }
 
 fn rounded_bits(total: Total, direction: Round) -> u64? {
@@ -51,11 +50,11 @@ pub proof fn lists_round_to_nearest_by_default(left: [F64], right: [F64]) {
   require left.size == right.size
 
   claim if exactsum.sum(left) returns x and x.is_finite() {
-    rounds_to(meaning.units_of_sum(left), :half_even, x)
+    as_real(exactly(meaning.units_of_sum(left))).rounds_to(:half_even, x)
   }
 
   claim if exactsum.dot(left, right) returns x and x.is_finite() {
-    rounds_to(meaning.units_of_dot(left, right), :half_even, x)
+    as_real(exactly(meaning.units_of_dot(left, right))).rounds_to(:half_even, x)
   }
 }
 
@@ -107,7 +106,7 @@ proof fn distance_between_sizes(value: Fraction, x: F64) {
 }
 
 proof fn the_nearest_is_no_farther(value: Fraction, nearest: F64, other: F64) {
-  require value.denominator > 0, meaning.as_real(value).rounds_to(:half_even, nearest)
+  require value.denominator > 0, as_real(value).rounds_to(:half_even, nearest)
 
   claim distance(value, nearest) <= distance(value, other)
 

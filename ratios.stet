@@ -7,7 +7,7 @@ part proofs/ratios
 
 import big { Integer, Nat, power }
 import ./failures { Overflow }
-import ./meaning { Real, ratio, reaches, root, units_of_bits }
+import ./meaning { Real, ratio, root }
 import ./rounding
 
 // A float has 53 digits, and one more says whether the rest is under half of its last place.

@@ -1,11 +1,12 @@
-// Rounds a total to a float. Only this and `Total.shorten` lose digits.
+// Rounds a whole number of units to a float. Every rounded result comes from here, and only this
+// and `Total.shorten` lose digits.
 
 part proofs/rounding
 
 import big { Integer, Nat, power }
 import ./failures { Overflow }
 import ./floats { fraction_bits, largest_bits, sign_position, smallest_float_position }
-import ./meaning { overflows, reaches, rounds_to, steps_of_bits, units_of_bits }
+import ./meaning { ratio, units_of_bits }
 
 // The digits that didn't fit, as a fraction of the last digit that did.
 type Remainder = zero | under_half | half | over_half
@@ -30,11 +31,10 @@ table rounds_away_from_zero(
 
 // Rounds a number of units. If a negative number rounds to zero, that's -0.0.
 pub fn to_float(units: Integer, direction: Round) -> F64 fails Overflow {
-  claim fails == overflows(units.value(), direction)
-  claim if succeeds { rounds_to(units.value(), direction, result) }
-  claim if fails Overflow { substitute } {
-    identical(substitute, meaning.substitute_for(units.value(), direction))
-  }
+  spec exact = ratio(units.value(), 1)
+  claim fails == exact.overflows(direction)
+  claim if succeeds { exact.rounds_to(direction, result) }
+  claim if fails Overflow { substitute } { exact.overflows_to(direction, substitute) }
 
   is_negative = units.negative
   length = units.magnitude.bit_length()

@@ -103,7 +103,7 @@ proof fn sticky_digit_rounds_alike(
   spec units = if number.numerator < 0 { -size } else { size }
   claim (units < 0) == (number.numerator < 0)
   claim every bits in 1..=meaning.infinity_bits {
-    number.reaches(direction, bits) == reaches(units, direction, bits)
+    number.reaches(direction, bits) == ratio(units, 1).reaches(direction, bits)
   } by {
     scale = max((bits - 1) / (1 << 52) - 1, 0)
     significand = bits - 1 - scale * (1 << 52)

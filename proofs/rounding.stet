@@ -65,7 +65,8 @@ proof fn bits_are_rounded(
       + significand
       + Int(rounds_away_from_zero(direction, rest, units < 0, significand % 2 == 1))
 
-  claim reaches(units, direction, bits) and not reaches(units, direction, bits + 1)
+  claim ratio(units, 1).reaches(direction, bits)
+    and not ratio(units, 1).reaches(direction, bits + 1)
 
   inner = scale * (1 << 52) + significand
   worth_of_fields(scale, significand)
@@ -76,10 +77,10 @@ proof fn bits_are_rounded(
 pub proof fn reaches_only_up_to(units: Int, direction: Round, bits: Int, other: Int) {
   require bits >= 0,
     other >= 0,
-    reaches(units, direction, bits),
-    not reaches(units, direction, bits + 1)
+    ratio(units, 1).reaches(direction, bits),
+    not ratio(units, 1).reaches(direction, bits + 1)
 
-  claim reaches(units, direction, other) == (other <= bits)
+  claim ratio(units, 1).reaches(direction, other) == (other <= bits)
 
   if 0 < other < bits {
     floats_are_in_order(other, bits - 1)
@@ -93,8 +94,8 @@ pub proof fn reaches_only_up_to(units: Int, direction: Round, bits: Int, other: 
 }
 
 pub proof fn where_floats_end(units: Int) {
-  claim if max(units, -units) <= power(2, 3171) { not overflows(units, :half_even) }
-  claim if max(units, -units) > power(2, 3172) { overflows(units, :half_even) }
+  claim if max(units, -units) <= power(2, 3171) { not ratio(units, 1).overflows(:half_even) }
+  claim if max(units, -units) > power(2, 3172) { ratio(units, 1).overflows(:half_even) }
 }
 
 proof fn gap_is_at_most_a_place(bits: Int, scale: Int) {
@@ -111,7 +112,7 @@ proof fn gap_is_at_most_a_place(bits: Int, scale: Int) {
 // Floats of this scale reach 2^(scale + 1127) units, in steps of 2^(scale + 1074).
 pub proof fn error_is_half_a_place(units: Int, nearest: F64, scale: Int) {
   require scale >= 0, max(units, -units) <= power(2, scale + 1127)
-  require rounds_to(units, :half_even, nearest)
+  require ratio(units, 1).rounds_to(:half_even, nearest)
 
   spec error = units - meaning.units_of(nearest)
   claim 2 * max(error, -error) <= power(2, scale + 1074)

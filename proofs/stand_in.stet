@@ -32,7 +32,7 @@ proof fn even_marks_compare_alike(units: Int, exact: Fraction, halves: Int) {
 proof fn floats_are_reached_alike(units: Int, exact: Fraction, direction: Round, bits: Int) {
   require stands_in_for(units, exact)
 
-  claim as_real(exact).reaches(direction, bits) == meaning.reaches(units, direction, bits)
+  claim as_real(exact).reaches(direction, bits) == ratio(units, 1).reaches(direction, bits)
 
   if bits > 0 {
     (inner, outer) = (meaning.units_of_bits(bits - 1), meaning.units_of_bits(bits))
@@ -47,7 +47,7 @@ proof fn floats_are_reached_alike(units: Int, exact: Fraction, direction: Round,
 proof fn the_stand_in_rounds_alike(total: Total, direction: Round) {
   spec (units, exact) = (stand_in_of(total), total.value())
   claim every bits: Int {
-    as_real(exact).reaches(direction, bits) == meaning.reaches(units, direction, bits)
+    as_real(exact).reaches(direction, bits) == ratio(units, 1).reaches(direction, bits)
   } by {
     floats_are_reached_alike(units, exact, direction, bits)
   }

@@ -11,14 +11,14 @@ spec fn fits_after(taken: Int, units: Int) -> Bool {
 proof fn the_rest_never_overflows(taken: Int, units: Int) {
   require taken > 0, fits_after(taken, units)
 
-  claim not overflows(units, :half_even)
+  claim not ratio(units, 1).overflows(:half_even)
 
   big.power_of_two_is_monotonic(max(3172 - 53 * taken, 1073), 3171)
 }
 
 proof fn the_rest_shrinks(taken: Int, units: Int, nearest: F64) {
   require taken >= 0, taken == 0 or fits_after(taken, units)
-  require rounds_to(units, :half_even, nearest), not overflows(units, :half_even)
+  require ratio(units, 1).rounds_to(:half_even, nearest), not ratio(units, 1).overflows(:half_even)
 
   claim fits_after(taken + 1, units - meaning.units_of(nearest))
   claim (nearest == 0.0) == is_negligible(exactly(units))

@@ -22,6 +22,7 @@ pub fn Total.multiply(edit self, factor: F64) {
     // The result isn't finite, so any float will do that has the total's sign, and is zero only if
     // the total is.
     rounded = @round(:up) catch overflow { overflow.substitute }
+    prove not (rounded * factor).is_finite()
     @kind = Kind.of(rounded * factor)
   }
 }

@@ -77,7 +77,8 @@ fn Total.remove_floats(edit self, count: Size) -> List<F64> fails Overflow {
   var floats = List<F64>()
   for taken in 0..count {
     invariant floats.size == taken <= max_floats and @kind == old @kind
-    invariant @value() == rest_of(start, floats) and are_leading_floats(floats, start)
+    invariant @units() == (old self).units() - units_of_sum(floats) and @tail == old @tail
+    invariant are_leading_floats(floats, start)
 
     // What's left shrinks by 53 places with each float, which is why `max_floats` are enough.
     invariant if taken > 0 {
