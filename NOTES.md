@@ -31,12 +31,13 @@
 - When a total meets an infinity or a NaN, it's the total's value that counts, and not each term. A
   finite total counts as finite however large, and as nonzero however small. So the total of 2 and -1
   times infinity is infinity, and a zero total's is NaN.
-- Infinities and NaNs differ from those of floats in only these ways. Two NaN totals are `==`. A finite
-  total over an infinite one is +0.0. Dividing by a zero total is undefined whatever is divided, and so
-  is the root of minus infinity.
+- Otherwise infinities and NaNs add, multiply, divide, compare and take roots as floats do, with these
+  exceptions. Two NaN totals are `==`. A finite total over an infinite one is +0.0. Dividing by a zero
+  total is undefined whatever is divided, and so is the root of minus infinity.
 - Each float in a total's list is the nearest to what those before it leave. None is zero, so a zero
   total's list is empty, and `leading_floats` stops early once what's left rounds to zero. An infinite
-  or NaN total's list is just that value.
+  or NaN total's list is just that value. A list overflows when `round()` does, even if it would also
+  underflow, unless no floats are asked for.
 - `shorten` counts from the highest 1 in the total's absolute value, and takes any Int from 0 up. A
   count of 0 gives zero, and an infinite or NaN total doesn't change.
 - A total's text is `inf`, `-inf`, `nan` or hexadecimal with no exponent, and may have any number of
@@ -45,8 +46,8 @@
   summary can hold, and nothing else is. Capital digits and spare zeros are read, but never written.
 - A summary's count has no limit. Removing a value subtracts one, the value and its square.
 - For a count n, a sum S and a sum of squares Q, the mean is S/n, and the variances are Q − S²/n divided
-  by n and by n − 1. A count that's too low makes a figure undefined, whatever S and Q are. Otherwise
-  the mean of a sum that isn't finite is that infinity or NaN, and the other four figures are NaN if S
-  or Q isn't finite.
+  by n and by n − 1. A deviation is the root of the exact variance. A count that's too low makes a
+  figure undefined, whatever S and Q are. Otherwise the mean of a sum that isn't finite is that infinity
+  or NaN, and the other four figures are NaN if S or Q isn't finite.
 - A finite total is about as quick to use as an equal one that was read from its text, whatever it
   once held. So is a summary.
