@@ -1,6 +1,7 @@
 // Laws about several calls. This file is only here for its proofs, and users can't import it.
 
 part proved_multiples, proved_rounding, proved_shortening, proved_summaries
+part proofs/proved_rounding
 
 import big
 import ./exactsum { DigitCount, Summary, Total }

@@ -2,6 +2,7 @@
 
 part of exactsum
 
+// What `Total.stand_in` returns.
 spec fn stand_in_of(total: Total) -> Int {
   if total.has_tail() and total.units() % 2 == 0 { total.units() + 1 } else { total.units() }
 }
