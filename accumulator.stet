@@ -187,6 +187,7 @@ fn magnitude(limbs: [i128], negate: Bool) -> Nat? {
 
   var words = List.filled(limbs.size + 1, u64(0)), carried: i128 = 0
   for at, limb in limbs {
+    // The carry stays small, so it fits in the one spare word.
     invariant words.size == limbs.size + 1 and -radix < carried < radix
     invariant big.limbs_value(words[..at]) + carried * power(2, 64 * at)
       == if negate { -worth(limbs[..at]) } else { worth(limbs[..at]) }
@@ -200,11 +201,8 @@ fn magnitude(limbs: [i128], negate: Bool) -> Nat? {
     proof next_word(words, at)
   }
 
-  proof next_word(words, limbs.size)
-  spec low = words[..limbs.size]
   if carried < 0 { return none }
   words[limbs.size] = u64(carried)
-  prove words[..limbs.size] == low
   proof next_word(words, limbs.size)
   Nat.from_limbs(words)
 }

@@ -112,6 +112,7 @@ pub fn add_dot(edit accumulator: Accumulator, left: [F64], right: [F64]) -> Kind
       accumulator.value() == before + units_of_dot(left[..start], right[..start])
     }
 
+    // Their kinds are in `kind`, whether or not they're finite.
     invariant kind == kind_of_dot(left[..start], right[..start])
 
     end = min(start + products_per_batch, left.size)

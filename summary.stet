@@ -215,7 +215,7 @@ pub Summary is Shown, FromText {
     (count, sum, sum_of_squares) = (@count.decimal(), @sum.text(), @sum_of_squares.text())
     proof count_reads_back(@count.value())
     proof the_text_shows_any_tail(@sum, sum)
-    proof the_text_shows_any_tail(@sum_of_squares, sum_of_squares)
+    proof the_text_shows_any_tail(@sum_of_squares, sum_of_squares)  // Neither total has one.
     proof totals_text_has_no_space(sum)
     proof fields_come_apart(count, sum, sum_of_squares)
     "{count} {sum} {sum_of_squares}"

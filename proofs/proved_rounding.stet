@@ -30,21 +30,11 @@ proof fn scaled_sizes_are_in_order(value: Fraction, low: Int, high: Int) {
   rounding.floats_are_in_order(low, high)
 }
 
-proof fn distance_between_sizes(value: Fraction, x: F64) {
-  require value.denominator > 0
-
-  spec gap = max(value.numerator, -value.numerator) - scaled_size(value, meaning.size_bits(x))
-  claim distance(value, x) >= max(gap, -gap)
-  claim if meaning.has_minus(x) == (value.numerator < 0) { distance(value, x) == max(gap, -gap) }
-}
-
 proof fn the_nearest_is_no_farther(value: Fraction, nearest: F64, other: F64) {
   require value.denominator > 0, as_real(value).rounds_to(:half_even, nearest)
 
   claim distance(value, nearest) <= distance(value, other)
 
-  distance_between_sizes(value, nearest)
-  distance_between_sizes(value, other)
   size = max(value.numerator, -value.numerator)
   (chosen, rival) = (meaning.size_bits(nearest), meaning.size_bits(other))
 

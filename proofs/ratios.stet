@@ -26,7 +26,6 @@ proof fn quotient_size(numerator: Int, denominator: Int, place: Int, wanted: Int
   if gap >= wanted {
     big.bit_size_lower_bound(numerator)
     big.exponents_add(2, below + place, wanted - 1)
-    big.power_of_two_is_monotonic(below + place + wanted - 1, above - 1)
     prove numerator >= denominator * power(2, place) * power(2, wanted - 1)
   }
 }

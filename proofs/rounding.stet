@@ -87,10 +87,7 @@ pub proof fn reaches_only_up_to(units: Int, direction: Round, bits: Int, other: 
     next_float_is_larger(other - 1)
   }
 
-  if other > bits + 1 {
-    floats_are_in_order(bits + 1, other - 1)
-    next_float_is_larger(bits)
-  }
+  if other > bits + 1 { floats_are_in_order(bits + 1, other - 1) }
 }
 
 pub proof fn where_floats_end(units: Int) {

@@ -56,6 +56,5 @@ proof fn the_stand_in_rounds_alike(total: Total, direction: Round) {
   claim is_negligible(exact) == is_negligible(exactly(units))
   claim (units < 0) == (exact.numerator < 0)
 
-  prove stands_in_for(units, exact)
   even_marks_compare_alike(units, exact, power(2, 1074))
 }
