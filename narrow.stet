@@ -194,7 +194,9 @@ inline fn pieces_of(term: F64, base: Base) -> Pieces {
   }
 
   bits = term.bits()
-  lift = exponent_of(bits) -% subnormal_mask(bits) -% u64(base + 1)
+
+  // Masking first shares that step with `subnormal_mask`, so it's quicker here than `exponent_of`.
+  lift = ((bits & exponent_mask) >> fraction_bits) -% subnormal_mask(bits) -% u64(base + 1)
   prove Int.wrap(lift) == scale_of(bits) - base  // A term below the base wraps to a negative lift.
   pieces = lifted(significand_of(bits), lift, sign_mask(bits))
   proof if pieces.is_exact() { term_is_in_place(term, base, pieces.value()) }
